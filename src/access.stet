@@ -1,0 +1,64 @@
+// Who is calling, and which rows they may reach. A statement takes each table from this module.
+
+import error
+import json { Json }
+import keys
+import sql { Row }
+import server/auth
+import server/db { Tx }
+import server/http { SignedIn }
+import server/tables
+import server/verbs
+
+// ## Callers
+
+// In order of rank, since the library knows a role by its number.
+pub type Role = viewer | clerk | admin
+pub Role is Json
+pub Role is Row
+
+pub data Account is Json, Row { id: Int, name: Text, role: Role, units: List<Text> }
+
+// The first migration adds this account, which is an admin.
+pub const first_admin_id = 1
+
+data TokenOwner is Row { id: Int, role: Role }
+
+// The first admin's token is a setting. Every other is stored, as its hash.
+pub fn sign_in(request: http.SignInRequest, admin_token: keys.Key) -> auth.SignIn<Text> {
+  proof = auth.verify_key("ADMIN_TOKEN", request.bearer(), admin_token) catch e {
+    return auth.key_unavailable(e)
+  }
+
+  if proof is not none {
+    return auth.by_proof_lookup(proof, _ => :found("{first_admin_id}", Int(Role.admin)))
+  }
+
+  auth.by_hash(request.bearer(), hash => {
+    owner = Accounts.whole().find_by_token<TokenOwner>("token_hash", hash) else return :unknown
+    :found("{owner.id}", Int(owner.role))
+  })
+}
+
+// The account is read in the request's own transaction, so a lost role or unit counts at once.
+fn admitted(caller: SignedIn<Text>, edit tx: Tx, least: Role) -> Account {
+  id = caller.id.to_int() else panic("sign_in gives an account's id")
+  account = tx.find<Account>(Accounts.rows(), id) else panic("accounts are never deleted")
+  if Int(account.role) < Int(least) { fail error.forbidden() }
+  account
+}
+
+// Any staff member.
+pub check Viewer { pub readonly account: Account }
+
+pub Viewer is verbs.Caller<Text> {
+  checks = ["viewer"]
+  fn admit(take by: SignedIn<Text>, _given: (), edit tx: Tx) -> Viewer {
+    Viewer { account: admitted(by, edit tx, :viewer) }
+  }
+}
+
+// ## Tables
+
+pub type Accounts {}
+Accounts is tables.Shared { name = "account" }
