@@ -58,7 +58,20 @@ pub Viewer is verbs.Caller<Text> {
   }
 }
 
+// Manages the accounts.
+pub check Admin {}
+
+pub Admin is verbs.Caller<Text> {
+  checks = ["viewer", "clerk", "admin"]
+  fn admit(take by: SignedIn<Text>, _given: (), edit tx: Tx) -> Admin {
+    _ = admitted(by, edit tx, :admin)
+    Admin {}
+  }
+}
+
 // ## Tables
 
 pub type Accounts {}
 Accounts is tables.Shared { name = "account" }
+
+pub fn accounts(_: Admin) -> sql.Writable<Accounts, sql.Everyone> { Accounts.rows() }

@@ -1,5 +1,6 @@
 // What the scenes share. Each runs the real server beside an empty database, on a simulated network
 // and clock.
+import json
 import server/db { Schema }
 import server/scenarios { TestClient, as_user }
 import server/test_db
@@ -18,3 +19,13 @@ pub fn with_token(name: Str, token: Str) -> TestClient {
 }
 
 pub fn admin() -> TestClient { with_token("admin", admin_token) }
+
+pub fn account_json(name: Str, role: Str, units: List<Text>) -> Text {
+  json.object().put("name", name).put("role", role).put("units", units).finish()
+}
+
+// Adds an account, and returns a client who is signed in to it.
+pub fn add_staff(name: Str, role: Str, units: List<Text>) -> TestClient {
+  id = admin().post("/accounts", account_json(name, role, units)).int_at("id")
+  with_token(name, admin().post("/accounts/{id}/token", "").text_at("token"))
+}
