@@ -58,6 +58,16 @@ pub Viewer is verbs.Caller<Text> {
   }
 }
 
+// Keeps the records of the people in their units.
+pub check Clerk { pub readonly account: Account }
+
+pub Clerk is verbs.Caller<Text> {
+  checks = ["viewer", "clerk"]
+  fn admit(take by: SignedIn<Text>, _given: (), edit tx: Tx) -> Clerk {
+    Clerk { account: admitted(by, edit tx, :clerk) }
+  }
+}
+
 // Manages the accounts.
 pub check Admin {}
 
@@ -69,9 +79,28 @@ pub Admin is verbs.Caller<Text> {
   }
 }
 
+// ## Scopes
+
+// The units that someone may reach. Every table about inmates is reached through one of these.
+pub type Scope { has_every_unit: Bool, units: List<Text> }
+
+fn Account.scope(self) -> Scope { Scope { has_every_unit: @role == :admin, units: @units } }
+
+pub fn Viewer.scope(self) -> Scope { @account.scope() }
+
+pub fn Clerk.scope(self) -> Scope { @account.scope() }
+
 // ## Tables
 
 pub type Accounts {}
 Accounts is tables.Shared { name = "account" }
 
 pub fn accounts(_: Admin) -> sql.Writable<Accounts, sql.Everyone> { Accounts.rows() }
+
+pub type Inmates {}
+Inmates is tables.Shared { name = "inmate" }
+
+// A write that would put someone in a unit outside the scope fails with 403.
+pub fn Scope.inmates(self) -> sql.Writable<Inmates, sql.Everyone> {
+  Inmates.rows().restrict_to("({@has_every_unit} or unit = any({@units}))")
+}

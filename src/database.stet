@@ -26,5 +26,19 @@ pub Migrations is db.Schema {
         insert into account (name, role, units) values ('admin', 'admin', array[]::text[])
         """,
     ),
+    db.step(
+      "create_inmate",
+      """
+        create table inmate (
+          id bigserial primary key,
+          booking_number text not null unique,
+          name text not null,
+          unit text not null,
+          sentence_start date not null,
+          sentence_days integer not null,
+          release_date date not null);
+        create index inmate_by_release on inmate (release_date, id)
+        """,
+    ),
   ]
 }

@@ -1,5 +1,5 @@
 // What the scenes share. Each runs the real server beside an empty database, on a simulated network
-// and clock.
+// and clock. It begins on Monday 2027-03-01, at 03:00 by the office's clock.
 import json
 import server/db { Schema }
 import server/scenarios { TestClient, as_user }
@@ -10,7 +10,7 @@ import ./main
 const admin_token: Str = "the-admin-token-for-tests"
 
 pub fn with_server(scene: fn()) {
-  settings: [Str] = ["ADMIN_TOKEN={admin_token}"]
+  settings: [Str] = ["ADMIN_TOKEN={admin_token}", "TIME_ZONE=America/Chicago"]
   test_db.run(main.main, database.Migrations.steps, settings: settings, scene)
 }
 
@@ -28,4 +28,20 @@ pub fn account_json(name: Str, role: Str, units: List<Text>) -> Text {
 pub fn add_staff(name: Str, role: Str, units: List<Text>) -> TestClient {
   id = admin().post("/accounts", account_json(name, role, units)).int_at("id")
   with_token(name, admin().post("/accounts/{id}/token", "").text_at("token"))
+}
+
+// The sentence begins on the scene's first day, so the release is `days` away.
+pub fn inmate_json(name: Str, unit: Str = "C", days: Int = 100) -> Text {
+  json.object()
+    .put("booking_number", "B-{name}")
+    .put("name", name)
+    .put("unit", unit)
+    .put("sentence_start", "2027-03-01")
+    .put("sentence_days", days)
+    .finish()
+}
+
+// Returns the new record's path.
+pub fn book_in(clerk: TestClient, name: Str, unit: Str = "C", days: Int = 100) -> Text {
+  "/inmates/{clerk.post("/inmates", inmate_json(name, unit, days)).int_at("id")}"
 }

@@ -12,9 +12,12 @@ import server/http
 import ./access
 import ./accounts
 import ./database
+import ./inmates
+import ./office
 
 fn add_routes(edit router: http.Router<Text>) {
   accounts.add_routes(edit router)
+  inmates.add_routes(edit router)
   router.health("/healthz", () => true)
 }
 
@@ -28,6 +31,7 @@ fn main() {
     fail config.invalid("ADMIN_TOKEN", "it's under 16 bytes, so it could be guessed")
   }
 
+  our_office = office.from_settings()
   http_config = http.Config { max_body: 65_536 }
 
   // Check the settings first, since a migration can't be undone.
@@ -41,7 +45,7 @@ fn main() {
   // Up to four cores serve requests. They share what's created above, and the database's
   // connections. Each has its own copy of anything that's created inside this call.
   cores.each(config.core_count(port), _ => {
-    with Db = opened {
+    with Db = opened, settings.Given = settings.give(our_office) {
       http.serve(
         host,
         port,

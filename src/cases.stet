@@ -1,0 +1,42 @@
+// A case is one person's record, with everything that decides their release. Every change to one
+// locks the inmate's row first, and recomputes what depends on it before it commits.
+import error
+import sql { Row }
+import time { Date }
+import server/db { Tx }
+import ./access { Scope }
+import ./office
+import ./sentences { RecordDate, Sentence, SentenceDays }
+
+pub data Inmate is Row {
+  id: Int,
+  name: Text,
+  sentence_start: RecordDate,
+  sentence_days: SentenceDays,
+  release_date: Date,
+}
+
+// Someone outside the scope gets 404, as if they didn't exist.
+fn lock(edit tx: Tx, scope: Scope, id: Int) -> Inmate {
+  error.found(tx.find_for_update<Inmate>(scope.inmates(), id))
+}
+
+// Makes a change to a case, and brings the rest of it up to date.
+pub inline fn change<R>(
+  edit tx: Tx,
+  scope: Scope,
+  id: Int,
+  write: fn(edit Tx) -> R fails error.Error,
+) -> R {
+  _ = lock(edit tx, scope, id)
+  written = write(edit tx)
+  recompute(edit tx, scope, id)
+  written
+}
+
+pub fn recompute(edit tx: Tx, scope: Scope, id: Int) {
+  inmate = lock(edit tx, scope, id)
+  sentence = Sentence { starts_on: inmate.sentence_start, days: inmate.sentence_days }
+  release_date = sentence.end_date([], office.today())
+  tx.must_change("update {scope.inmates()} set release_date = {release_date} where id = {id}")
+}

@@ -1,0 +1,56 @@
+// Clerks enter people and their sentences, and correct them.
+import error
+import json { Json }
+import sql { Row }
+import server/db { Tx }
+import server/http { Created }
+import server/verbs { Verbs }
+import ./access { Clerk, Viewer }
+import ./api { Added, Line, Unit }
+import ./cases
+import ./people { Person }
+import ./sentences { RecordDate, SentenceDays }
+
+pub fn add_routes(edit router: http.Router<Text>) {
+  router.change("POST /inmates", add_inmate)
+  router.query("GET /inmates/:id", show_inmate)
+  router.change("PATCH /inmates/:id", edit_inmate)
+}
+
+data Details is Json, Row {
+  booking_number: Line,
+  name: Line,
+  unit: Unit,
+  sentence_start: RecordDate,
+  sentence_days: SentenceDays,
+}
+
+fn add_inmate(clerk: Clerk, edit tx: Tx, new: Details) -> Created<Added> {
+  scope = clerk.scope()
+
+  // The release date is a placeholder, until it's computed below.
+  added = tx.execute_one<Added>("""
+    insert into {scope.inmates()}
+      (booking_number, name, unit, sentence_start, sentence_days, release_date)
+    values ({new.booking_number}, {new.name}, {new.unit}, {new.sentence_start},
+      {new.sentence_days}, {new.sentence_start})
+    on conflict (booking_number) do nothing returning id
+    """)
+    else fail error.conflict("That booking number is in use.", code: "booking_number_taken")
+  cases.recompute(edit tx, scope, added.id)
+  Created(added)
+}
+
+fn show_inmate(viewer: Viewer, edit tx: Tx, id: Int) -> Person {
+  error.found(tx.find<Person>(people.in_scope(viewer.scope()), id))
+}
+
+data Editable is Row { id: Int, details: Details }
+
+fn edit_inmate(clerk: Clerk, edit tx: Tx, id: Int, patch: http.Patch<Details>) {
+  scope = clerk.scope()
+  cases.change(edit tx, scope, id, same => {
+    before = error.found(same.find<Editable>(scope.inmates(), id))
+    same.save(scope.inmates(), before, Editable { id, details: patch.applied_to(before.details) })
+  })
+}

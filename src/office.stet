@@ -1,0 +1,20 @@
+// The office's settings, and its calendar.
+import settings
+import time { Date }
+import tzdata
+import zone
+
+pub type Office { local: zone.Zone }
+
+// TIME_ZONE has no default, since a wrong one would put releases on the wrong day.
+pub fn from_settings() -> Office {
+  local = settings.parsed("TIME_ZONE", tzdata.load, "a zone such as America/Chicago")
+    else fail settings.invalid("TIME_ZONE", "it isn't set")
+  Office { local }
+}
+
+fn current() -> Frozen<Office> { settings.Given<Office>.get() }
+
+pub fn date_of(moment: Moment) -> Date { current().local.to_local(moment).date }
+
+pub fn today() -> Date { date_of(Clock.now()) }
