@@ -7,6 +7,7 @@ import sql { Row }
 import server/auth
 import server/db { Tx }
 import server/http { SignedIn }
+import server/jobs_sql
 import server/tables
 import server/verbs
 
@@ -90,6 +91,9 @@ pub fn Viewer.scope(self) -> Scope { @account.scope() }
 
 pub fn Clerk.scope(self) -> Scope { @account.scope() }
 
+// For background work, which has no caller. package.stet says which modules may call this.
+pub fn scope_for_jobs() -> Scope { Scope { has_every_unit: true, units: [] } }
+
 // ## Tables
 
 pub type Accounts {}
@@ -103,4 +107,20 @@ Inmates is tables.Shared { name = "inmate" }
 // A write that would put someone in a unit outside the scope fails with 403.
 pub fn Scope.inmates(self) -> sql.Writable<Inmates, sql.Everyone> {
   Inmates.rows().restrict_to("({@has_every_unit} or unit = any({@units}))")
+}
+
+pub fn recompute_times() -> jobs_sql.Times<Inmates, tables.Nobody> {
+  jobs_sql.times(Inmates.whole(), "recompute_at", key: "id")
+}
+
+pub type Credits {}
+
+Credits is tables.OfParent {
+  Parent = Inmates
+  name = "credit"
+  parent_column = "inmate_id"
+}
+
+pub fn Scope.credits_of(self, inmate_id: Int) -> sql.Writable<Credits> {
+  Credits.under(@inmates().as_parents()).writable().under_parent(inmate_id)
 }

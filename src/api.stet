@@ -1,4 +1,5 @@
 // Inputs and replies that several routes share.
+import error
 import json { Json }
 import sql { Row }
 import server/http { Created }
@@ -25,3 +26,10 @@ pub data Added is Json, Row { id: Int }
 
 // The reply to an insert, which always returns its row.
 pub fn created(take inserted: Added?) -> Created<Added> { Created(row.required(inserted)) }
+
+// Refuses another row once `count`, which is the result of a `select count(*)`, has reached `most`.
+pub fn require_room(count: Int?, most: Int) {
+  if row.required(count) >= most {
+    fail error.conflict("There's no room for more.", code: "quota")
+  }
+}

@@ -6,7 +6,7 @@ import time { Date }
 import server/db { Tx }
 import ./access { Scope }
 import ./office
-import ./sentences { RecordDate, Sentence, SentenceDays }
+import ./sentences { Credit, RecordDate, Sentence, SentenceDays }
 
 pub data Inmate is Row {
   id: Int,
@@ -19,6 +19,10 @@ pub data Inmate is Row {
 // Someone outside the scope gets 404, as if they didn't exist.
 fn lock(edit tx: Tx, scope: Scope, id: Int) -> Inmate {
   error.found(tx.find_for_update<Inmate>(scope.inmates(), id))
+}
+
+pub fn require_visible(edit tx: Tx, scope: Scope, id: Int) {
+  _ = error.found(tx.find<Inmate>(scope.inmates(), id))
 }
 
 // Makes a change to a case, and brings the rest of it up to date.
@@ -37,6 +41,10 @@ pub inline fn change<R>(
 pub fn recompute(edit tx: Tx, scope: Scope, id: Int) {
   inmate = lock(edit tx, scope, id)
   sentence = Sentence { starts_on: inmate.sentence_start, days: inmate.sentence_days }
-  release_date = sentence.end_date([], office.today())
-  tx.must_change("update {scope.inmates()} set release_date = {release_date} where id = {id}")
+  credits = tx.all<Credit>("select days, effective_on from {scope.credits_of(id)}")
+  release_date = sentence.end_date(credits, office.today())
+  tx.must_change("""
+    update {scope.inmates()}
+    set release_date = {release_date}, recompute_at = {office.next_morning()} where id = {id}
+    """)
 }

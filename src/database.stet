@@ -40,5 +40,20 @@ pub Migrations is db.Schema {
         create index inmate_by_release on inmate (release_date, id)
         """,
     ),
+    db.step(
+      "create_credit",
+      """
+        create table credit (
+          id bigserial primary key,
+          inmate_id bigint not null references inmate,
+          days integer not null,
+          reason text not null,
+          effective_on date not null,
+          entered_by bigint not null references account);
+        create index credit_by_inmate on credit (inmate_id, id);
+        alter table inmate add column recompute_at timestamptz;
+        create index inmate_to_recompute on inmate (recompute_at, id) where recompute_at is not null
+        """,
+    ),
   ]
 }

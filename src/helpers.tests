@@ -45,3 +45,9 @@ pub fn inmate_json(name: Str, unit: Str = "C", days: Int = 100) -> Text {
 pub fn book_in(clerk: TestClient, name: Str, unit: Str = "C", days: Int = 100) -> Text {
   "/inmates/{clerk.post("/inmates", inmate_json(name, unit, days)).int_at("id")}"
 }
+
+pub fn give_credit(inmate: Str, days: Int, from_day: Str? = none) {
+  var body = json.object().put("days", days).put("reason", "good conduct")
+  if from_day is some(date) { body = body.put("effective_on", date) }
+  expect admin().post("{inmate}/credits", body.finish()).status() == 201
+}

@@ -11,13 +11,17 @@ import server/db { Db, Tx }
 import server/http
 import ./access
 import ./accounts
+import ./credits
 import ./database
 import ./inmates
+import ./morning
 import ./office
 
 fn add_routes(edit router: http.Router<Text>) {
   accounts.add_routes(edit router)
   inmates.add_routes(edit router)
+  credits.add_routes(edit router)
+  router.background(morning.run)
   router.health("/healthz", () => true)
 }
 

@@ -18,3 +18,10 @@ fn current() -> Frozen<Office> { settings.Given<Office>.get() }
 pub fn date_of(moment: Moment) -> Date { current().local.to_local(moment).date }
 
 pub fn today() -> Date { date_of(Clock.now()) }
+
+const mornings: zone.Cron = zone.parse_cron("0 5 * * *")
+
+// The next time that the office's clocks show 05:00.
+pub fn next_morning() -> Moment {
+  mornings.next(current().local, Clock.now()) else panic("it's before the year 10000")
+}

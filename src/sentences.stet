@@ -1,5 +1,4 @@
 // When a sentence ends, given its credits. Nothing here touches the database or the clock.
-import json { Json }
 import sql { Row }
 import time { Date }
 
@@ -11,7 +10,7 @@ pub type CreditDays = Int where -365_000 <= it <= 365_000
 pub data Sentence { starts_on: RecordDate, days: SentenceDays }
 
 // Days taken off a sentence, from `effective_on`. Negative days take earlier credit away.
-pub data Credit is Json, Row { days: CreditDays, effective_on: RecordDate }
+pub data Credit is Row { days: CreditDays, effective_on: RecordDate }
 
 spec fn days_earned(credits: [Credit], today: Date) -> Int {
   credits.sum(credit => {

@@ -1,0 +1,46 @@
+// Sentence credits. They're only ever added, so a mistake is undone by an opposite credit.
+import json { Json }
+import sql { Row }
+import time { Date }
+import server/db { Page, Tx }
+import server/http { Created }
+import server/verbs { Verbs }
+import ./access { Clerk, Viewer }
+import ./api { Added, Line, Paging }
+import ./cases
+import ./office
+import ./sentences { CreditDays, RecordDate }
+
+pub fn add_routes(edit router: http.Router<Text>) {
+  router.change("POST /inmates/:id/credits", add_credit)
+  router.query("GET /inmates/:id/credits", list_credits)
+}
+
+const max_per_inmate = 5_000
+
+data NewCredit is Json { days: CreditDays, reason: Line, effective_on: RecordDate? = none }
+
+fn add_credit(clerk: Clerk, edit tx: Tx, id: Int, new: NewCredit) -> Created<Added> {
+  credits = clerk.scope().credits_of(id)
+  effective_on: Date = new.effective_on else office.today()
+  cases.change(edit tx, clerk.scope(), id, same => {
+    api.require_room(same.one<Int>("select count(*) from {credits}"), max_per_inmate)
+    api.created(same.execute_one<Added>("""
+      insert into {credits} (days, reason, effective_on, entered_by)
+      values ({new.days}, {new.reason}, {effective_on}, {clerk.account.id}) returning id
+      """))
+  })
+}
+
+data ListedCredit is Json, Row {
+  id: Int,
+  days: Int,
+  reason: Text,
+  effective_on: Date,
+  entered_by: Int,
+}
+
+fn list_credits(viewer: Viewer, edit tx: Tx, id: Int, paging: Paging) -> Page<ListedCredit> {
+  cases.require_visible(edit tx, viewer.scope(), id)
+  tx.page<ListedCredit>(viewer.scope().credits_of(id), "id", paging.page())
+}

@@ -1,0 +1,12 @@
+// Recomputes every case each morning, as credits come into effect. Each case has its own time and
+// transaction, so one that fails holds up no other, and a missed morning is made up at the start.
+import server/db { Tx }
+import ./access
+import ./cases
+
+pub fn run() { access.recompute_times().when_due(recompute) }
+
+fn recompute(_: Text, edit tx: Tx, key: Str) {
+  id = key.to_int() else panic("an inmate's key is a bigint")
+  cases.recompute(edit tx, access.scope_for_jobs(), id)
+}
