@@ -5,6 +5,7 @@
 - **Does a notice still count once the release date moves?** We say no, whichever way it moves. The victim is mailed the new date, and the release is flagged if that mail is too late.
 - **Should a late notice delay a release?** We say no, since that would keep someone past their sentence. The release goes ahead and stays flagged.
 - **Should a victim be told of a hold or a transfer?** We send nothing about a held person, even if the victim was told a release date before the hold came.
+- **When does a credit count?** From its `effective_on` day, so one that's dated ahead doesn't move the expected date until that morning. A large one can then make a notice late.
 
 ## Rules that must always hold
 1. Nobody with an active outside hold is released, put on a release list or named in a release notice, whatever a saved view says. They are on the transfer list.

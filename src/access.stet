@@ -124,3 +124,19 @@ Credits is tables.OfParent {
 pub fn Scope.credits_of(self, inmate_id: Int) -> sql.Writable<Credits> {
   Credits.under(@inmates().as_parents()).writable().under_parent(inmate_id)
 }
+
+pub type Holds {}
+
+Holds is tables.OfParent {
+  Parent = Inmates
+  name = "hold"
+  parent_column = "inmate_id"
+}
+
+pub fn Scope.holds(self) -> sql.Writable<Holds, sql.Children> {
+  Holds.under(@inmates().as_parents()).writable()
+}
+
+pub fn Scope.holds_of(self, inmate_id: Int) -> sql.Writable<Holds> {
+  @holds().under_parent(inmate_id)
+}

@@ -5,6 +5,7 @@ import sql { Row }
 import time { Date }
 import server/db { Tx }
 import ./access { Scope }
+import ./custody { Custody, Hold }
 import ./office
 import ./sentences { Credit, RecordDate, Sentence, SentenceDays }
 
@@ -38,11 +39,17 @@ pub inline fn change<R>(
   written
 }
 
+fn custody_of(edit tx: Tx, scope: Scope, inmate: Inmate) -> Custody {
+  Custody {
+    sentence: Sentence { starts_on: inmate.sentence_start, days: inmate.sentence_days },
+    credits: tx.all<Credit>("select days, effective_on from {scope.credits_of(inmate.id)}"),
+    holds: tx.all<Hold>("select lifted_on from {scope.holds_of(inmate.id)}"),
+  }
+}
+
 pub fn recompute(edit tx: Tx, scope: Scope, id: Int) {
   inmate = lock(edit tx, scope, id)
-  sentence = Sentence { starts_on: inmate.sentence_start, days: inmate.sentence_days }
-  credits = tx.all<Credit>("select days, effective_on from {scope.credits_of(id)}")
-  release_date = sentence.end_date(credits, office.today())
+  release_date = custody_of(edit tx, scope, inmate).release_date(office.today())
   tx.must_change("""
     update {scope.inmates()}
     set release_date = {release_date}, recompute_at = {office.next_morning()} where id = {id}

@@ -55,5 +55,21 @@ pub Migrations is db.Schema {
         create index inmate_to_recompute on inmate (recompute_at, id) where recompute_at is not null
         """,
     ),
+    db.step(
+      "create_hold",
+      """
+        create table hold (
+          id bigserial primary key,
+          inmate_id bigint not null references inmate,
+          agency text not null,
+          reason text not null,
+          placed_on date not null,
+          placed_by bigint not null references account,
+          lifted_on date,
+          lifted_by bigint references account,
+          check ((lifted_on is null) = (lifted_by is null)));
+        create index hold_by_inmate on hold (inmate_id, id)
+        """,
+    ),
   ]
 }

@@ -51,3 +51,11 @@ pub fn give_credit(inmate: Str, days: Int, from_day: Str? = none) {
   if from_day is some(date) { body = body.put("effective_on", date) }
   expect admin().post("{inmate}/credits", body.finish()).status() == 201
 }
+
+// Returns the new hold's path.
+pub fn put_on_hold(inmate: Str, agency: Str = "Pine County") -> Text {
+  body = json.object().put("agency", agency).put("reason", "warrant").finish()
+  "{inmate}/holds/{admin().post("{inmate}/holds", body).int_at("id")}"
+}
+
+pub fn lift(hold: Str) { expect admin().post("{hold}/lift", "").status() == 204 }

@@ -13,6 +13,7 @@ import ./access
 import ./accounts
 import ./credits
 import ./database
+import ./holds
 import ./inmates
 import ./morning
 import ./office
@@ -21,6 +22,7 @@ fn add_routes(edit router: http.Router<Text>) {
   accounts.add_routes(edit router)
   inmates.add_routes(edit router)
   credits.add_routes(edit router)
+  holds.add_routes(edit router)
   router.background(morning.run)
   router.health("/healthz", () => true)
 }

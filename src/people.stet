@@ -14,15 +14,23 @@ pub data Person is Row {
   sentence_days: Int,
   release_date: Date,
   days_left: Int,
+  is_held: Bool,
+  held_for: List<Text>,  // the agencies that have an active hold
 }
 
 pub Person is Json { writes_null = true }
 
+// Holds are read from their own table each time, so no list depends on a stored copy of them.
 pub fn in_scope(scope: Scope) -> sql.Rows<Person> {
   today = office.today()
+  active_holds = scope.holds().where("lifted_on is null")
   """
     select id, booking_number, name, unit, sentence_start, sentence_days, release_date,
-      release_date - {today}::date as days_left
-    from {scope.inmates()}
+      release_date - {today}::date as days_left,
+      exists (select 1 from {active_holds} active where active.inmate_id = person.id) as is_held,
+      array(
+        select distinct agency from {active_holds} active where active.inmate_id = person.id
+        order by agency) as held_for
+    from {scope.inmates()} person
     """
 }

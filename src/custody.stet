@@ -1,0 +1,38 @@
+// When and how a person may leave. Nothing here touches the database or the clock.
+import sql { Row }
+import time { Date }
+import ./sentences { Credit, RecordDate, Sentence }
+
+// Another agency's request to hold a person. It's active until it's lifted.
+pub data Hold is Row { lifted_on: RecordDate? }
+
+pub data Custody { sentence: Sentence, credits: List<Credit>, holds: List<Hold> }
+
+pub fn Custody.is_held(self) -> Bool {
+  claim result == any hold in @holds { hold.lifted_on is none }
+
+  @holds.any(hold => hold.lifted_on is none)
+}
+
+spec fn Custody.served_on(self, today: Date) -> Int {
+  @sentence.starts_on.day_number() + sentences.days_to_serve(@sentence, @credits, today)
+}
+
+// This is the end of the sentence, unless a hold kept the person past that. Then it's the day that
+// the hold was lifted, so that victims aren't left with a date that has gone by.
+pub fn Custody.release_date(self, today: Date) -> Date {
+  claim result.day_number() >= @served_on(today)
+  claim every hold in @holds {
+    if hold.lifted_on is some(lifted) { result.day_number() >= lifted.day_number() }
+  }
+
+  claim result.day_number() == @served_on(today)
+    or any hold in @holds { hold.lifted_on == some(result) }
+
+  var latest = @sentence.end_date(@credits, today)
+  for hold in @holds {
+    if hold.lifted_on is some(lifted) and lifted > latest { latest = lifted }
+  }
+
+  latest
+}
