@@ -36,3 +36,29 @@ pub fn Custody.release_date(self, today: Date) -> Date {
 
   latest
 }
+
+pub type Departure = released | transferred
+pub Departure is Row
+
+pub type Refusal = held | not_held | not_due
+
+// Returns why the person can't leave that way today, or none if they can.
+pub fn Custody.refusal(self, how: Departure, today: Date) -> Refusal? {
+  claim (result is none)
+    == (@is_held() == (how == :transferred)
+      and @release_date(today).day_number() <= today.day_number())
+
+  // Nobody goes free while an agency wants them, and nobody leaves with time still to serve.
+  claim if result is none and how == :released {
+    every hold in @holds { hold.lifted_on is not none }
+  }
+
+  claim if result is none { today.day_number() >= @served_on(today) }
+
+  match how {
+    :released => if @is_held() { return :held }
+    :transferred => if not @is_held() { return :not_held }
+  }
+
+  if today < @release_date(today) { :not_due } else { none }
+}

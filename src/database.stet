@@ -1,5 +1,6 @@
 // The tables, and the rules that the database itself enforces.
 import server/db
+import server/db_rules
 import server/idempotency_sql
 import server/jobs_sql
 
@@ -69,6 +70,26 @@ pub Migrations is db.Schema {
           lifted_by bigint references account,
           check ((lifted_on is null) = (lifted_by is null)));
         create index hold_by_inmate on hold (inmate_id, id)
+        """,
+    ),
+    db.step(
+      "add_departures",
+      """
+        alter table inmate
+          add column status text not null default 'in_custody'
+            check (status in ('in_custody', 'released', 'transferred')),
+          add column left_on date,
+          add column left_by bigint references account,
+          add constraint left_when_closed check ((status = 'in_custody') = (left_on is null)),
+          add constraint nobody_leaves_early check (left_on >= release_date)
+        """,
+    ),
+    db_rules.always(
+      "no_release_on_hold",
+      "inmate",
+      """
+        status <> 'released'
+          or not exists (select 1 from hold where inmate_id = inmate.id and lifted_on is null)
         """,
     ),
   ]

@@ -37,7 +37,7 @@ fn add_inmate(clerk: Clerk, edit tx: Tx, new: Details) -> Created<Added> {
     on conflict (booking_number) do nothing returning id
     """)
     else fail error.conflict("That booking number is in use.", code: "booking_number_taken")
-  cases.recompute(edit tx, scope, added.id)
+  _ = cases.recompute(edit tx, scope, added.id)
   Created(added)
 }
 

@@ -13,6 +13,7 @@ import ./access
 import ./accounts
 import ./credits
 import ./database
+import ./departures
 import ./holds
 import ./inmates
 import ./morning
@@ -23,6 +24,7 @@ fn add_routes(edit router: http.Router<Text>) {
   inmates.add_routes(edit router)
   credits.add_routes(edit router)
   holds.add_routes(edit router)
+  departures.add_routes(edit router)
   router.background(morning.run)
   router.health("/healthz", () => true)
 }

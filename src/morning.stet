@@ -8,5 +8,5 @@ pub fn run() { access.recompute_times().when_due(recompute) }
 
 fn recompute(_: Text, edit tx: Tx, key: Str) {
   id = key.to_int() else panic("an inmate's key is a bigint")
-  cases.recompute(edit tx, access.scope_for_jobs(), id)
+  _ = cases.recompute(edit tx, access.scope_for_jobs(), id)
 }

@@ -3,6 +3,7 @@ import json { Json }
 import sql { Row }
 import time { Date }
 import ./access { Scope }
+import ./cases { Status }
 import ./office
 
 pub data Person is Row {
@@ -14,6 +15,8 @@ pub data Person is Row {
   sentence_days: Int,
   release_date: Date,
   days_left: Int,
+  status: Status,
+  left_on: Date?,
   is_held: Bool,
   held_for: List<Text>,  // the agencies that have an active hold
 }
@@ -26,7 +29,7 @@ pub fn in_scope(scope: Scope) -> sql.Rows<Person> {
   active_holds = scope.holds().where("lifted_on is null")
   """
     select id, booking_number, name, unit, sentence_start, sentence_days, release_date,
-      release_date - {today}::date as days_left,
+      release_date - {today}::date as days_left, status, left_on,
       exists (select 1 from {active_holds} active where active.inmate_id = person.id) as is_held,
       array(
         select distinct agency from {active_holds} active where active.inmate_id = person.id

@@ -1,0 +1,39 @@
+// Clerks record that a person has been released, or handed to the agency that holds them.
+import error
+import server/db { Tx }
+import server/http
+import server/verbs { Verbs }
+import ./access { Clerk }
+import ./cases
+import ./custody { Departure, Refusal }
+
+pub fn add_routes(edit router: http.Router<Text>) {
+  router.change("POST /inmates/:id/release", release)
+  router.change("POST /inmates/:id/transfer", transfer)
+}
+
+fn release(clerk: Clerk, edit tx: Tx, id: Int) { depart(clerk, edit tx, id, :released) }
+
+fn transfer(clerk: Clerk, edit tx: Tx, id: Int) { depart(clerk, edit tx, id, :transferred) }
+
+fn depart(clerk: Clerk, edit tx: Tx, id: Int, how: Departure) {
+  scope = clerk.scope()
+  cases.lock_open(edit tx, scope, id)
+
+  // A credit may have come into effect since the last recomputation.
+  case = cases.recompute(edit tx, scope, id)
+  if case.custody.refusal(how, case.today) is some(refusal) { fail error_for(refusal) }
+  tx.must_change("""
+    update {scope.inmates()}
+    set status = {how}, left_on = {case.today}, left_by = {clerk.account.id}, recompute_at = null
+    where id = {id}
+    """)
+}
+
+fn error_for(refusal: Refusal) -> error.Error {
+  match refusal {
+    :held => error.conflict("Another agency has a hold on this person.", code: "held")
+    :not_held => error.conflict("No agency has a hold on this person.", code: "not_held")
+    :not_due => error.conflict("The release date hasn't come.", code: "not_due")
+  }
+}
