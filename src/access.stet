@@ -85,6 +85,8 @@ pub Admin is verbs.Caller<Text> {
 // The units that someone may reach. Every table about inmates is reached through one of these.
 pub type Scope { has_every_unit: Bool, units: List<Text> }
 
+pub fn Scope.has(self, unit: Str) -> Bool { @has_every_unit or @units.any(own => own == unit) }
+
 fn Account.scope(self) -> Scope { Scope { has_every_unit: @role == :admin, units: @units } }
 
 pub fn Viewer.scope(self) -> Scope { @account.scope() }

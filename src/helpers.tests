@@ -59,3 +59,9 @@ pub fn put_on_hold(inmate: Str, agency: Str = "Pine County") -> Text {
 }
 
 pub fn lift(hold: Str) { expect admin().post("{hold}/lift", "").status() == 204 }
+
+// The names in a list, in its order, with spaces between them.
+pub fn names(client: TestClient, path: Str) -> Text {
+  reply = client.get(path)
+  List.filled_by(reply.int_at("items.size"), i => reply.text_at("items.{i}.name")).join(" ")
+}

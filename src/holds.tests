@@ -7,11 +7,11 @@ test "a person is held for each agency until its hold is lifted" {
   with_server(() => {
     lee = book_in(admin(), "Lee")
     (first, second) = (put_on_hold(lee, "Pine County"), put_on_hold(lee, "US Marshals"))
-    expect admin().get(lee).json_at("held_for") == `["Pine County","US Marshals"]`
+    expect admin().get(lee).text_at("held_for") == "Pine County; US Marshals"
 
     lift(first)
     expect admin().post("{first}/lift", "").status() == 409
-    expect admin().get(lee).json_at("held_for") == `["US Marshals"]`
+    expect admin().get(lee).text_at("held_for") == "US Marshals"
     expect admin().get(lee).json_at("is_held") == "true"
 
     lift(second)

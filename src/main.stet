@@ -16,6 +16,7 @@ import ./database
 import ./departures
 import ./holds
 import ./inmates
+import ./lists
 import ./morning
 import ./office
 
@@ -25,6 +26,7 @@ fn add_routes(edit router: http.Router<Text>) {
   credits.add_routes(edit router)
   holds.add_routes(edit router)
   departures.add_routes(edit router)
+  lists.add_routes(edit router)
   router.background(morning.run)
   router.health("/healthz", () => true)
 }

@@ -18,7 +18,7 @@ pub data Person is Row {
   status: Status,
   left_on: Date?,
   is_held: Bool,
-  held_for: List<Text>,  // the agencies that have an active hold
+  held_for: Text?,  // The agencies that have an active hold, as one text that a filter can search.
 }
 
 pub Person is Json { writes_null = true }
@@ -31,9 +31,8 @@ pub fn in_scope(scope: Scope) -> sql.Rows<Person> {
     select id, booking_number, name, unit, sentence_start, sentence_days, release_date,
       release_date - {today}::date as days_left, status, left_on,
       exists (select 1 from {active_holds} active where active.inmate_id = person.id) as is_held,
-      array(
-        select distinct agency from {active_holds} active where active.inmate_id = person.id
-        order by agency) as held_for
+      (select string_agg(distinct agency, '; ' order by agency) from {active_holds} active
+        where active.inmate_id = person.id) as held_for
     from {scope.inmates()} person
     """
 }

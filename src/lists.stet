@@ -1,0 +1,111 @@
+// The release list, the transfer list and the roster, narrowed by a staff member's filter.
+import filters { Filter }
+import server/db { Page, Tx }
+import server/db_query { Query }
+import server/http
+import server/verbs { Verbs }
+import ./access { Scope, Viewer }
+import ./api { Paging }
+import ./office
+import ./people { Person }
+import ./sentences
+
+pub fn add_routes(edit router: http.Router<Text>) {
+  router.query("GET /releases", list_releases)
+  router.query("GET /transfers", list_transfers)
+  router.query("GET /inmates", list_roster)
+}
+
+// Everyone in custody is on exactly one of the first two. The roster has those who have left too.
+pub type Listing = releases | transfers | roster
+
+// A filter can only narrow this, since it's applied apart from the filter.
+fn Listing.rule(self) -> Filter {
+  match self {
+    :releases => filters.parse("status = 'in_custody' and not is_held")
+    :transfers => filters.parse("status = 'in_custody' and is_held")
+    :roster => filters.everything()
+  }
+}
+
+pub type SearchText = Text where it.size <= 8_000
+
+// A blank filter selects everyone, and a blank sort puts the earliest release date first.
+pub data Search is http.Query { filter: SearchText = "", sort: SearchText = "" }
+
+// The dates are filled in at each use, so that a saved "this week" moves with the calendar.
+fn Search.parsed_filter(self) -> Filter {
+  if @filter.is_blank() { return filters.everything() }
+  today = office.today()
+  monday = today.monday()
+  filters.parse(@filter, parameters: [
+    ("today", :date(today)),
+    ("week_start", :date(monday)),
+    ("week_end", :date(sentences.days_after(monday, 6))),
+  ])
+}
+
+fn people_table(scope: Scope, listing: Listing) -> db_query.Table {
+  db_query.table(
+    people.in_scope(scope),
+    fields: [
+      db_query.column("id", :int),
+      db_query.column("booking_number", :text),
+      db_query.column("name", :text),
+      db_query.column("unit", :text),
+      db_query.column("sentence_start", :date),
+      db_query.column("sentence_days", :int),
+      db_query.column("release_date", :date),
+      db_query.column("days_left", :int),
+      db_query.column("status", :text),
+      db_query.column("left_on", :date),
+      db_query.column("is_held", :bool),
+      db_query.column("held_for", :text),
+    ],
+    rule: listing.rule(),
+  )
+}
+
+// Fails with a 400 that says what's wrong, if the search isn't valid.
+fn Search.query(self, scope: Scope, listing: Listing) -> Query {
+  sort = filters.parse_sort(if @sort.is_blank() { "release_date" } else { @sort })
+  db_query.build("people", @parsed_filter(), sort, _ => people_table(scope, listing))
+}
+
+pub fn page(
+  edit tx: Tx,
+  scope: Scope,
+  listing: Listing,
+  search: Search,
+  paging: Paging,
+) -> Page<Person> {
+  claim if succeeds {
+    every person in result.items { scope.has(person.unit) }
+  }
+
+  claim if succeeds and listing == :releases {
+    every person in result.items { not person.is_held }
+  }
+
+  found = search.query(scope, listing).page_in<Person>(edit tx, paging.page())
+
+  // The SQL is made from staff's own text, so its rows are checked before anyone sees them.
+  if found.items.any(person => not scope.has(person.unit)) { panic("listed another unit") }
+  if listing == :releases and found.items.any(person => person.is_held) {
+    panic("listed a held person for release")
+  }
+
+  found
+}
+
+fn list_releases(viewer: Viewer, edit tx: Tx, search: Search, paging: Paging) -> Page<Person> {
+  page(edit tx, viewer.scope(), :releases, search, paging)
+}
+
+fn list_transfers(viewer: Viewer, edit tx: Tx, search: Search, paging: Paging) -> Page<Person> {
+  page(edit tx, viewer.scope(), :transfers, search, paging)
+}
+
+fn list_roster(viewer: Viewer, edit tx: Tx, search: Search, paging: Paging) -> Page<Person> {
+  page(edit tx, viewer.scope(), :roster, search, paging)
+}
