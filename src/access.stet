@@ -142,3 +142,19 @@ pub fn Scope.holds(self) -> sql.Writable<Holds, sql.Children> {
 pub fn Scope.holds_of(self, inmate_id: Int) -> sql.Writable<Holds> {
   @holds().under_parent(inmate_id)
 }
+
+pub type Views {}
+
+Views is tables.Shared {
+  name = "saved_view"
+  fixed = ["owner_id"]
+}
+
+pub fn Viewer.readable_views(self) -> sql.Rows<Views> {
+  Views.rows().where("(owner_id = {@account.id} or is_shared)").read_only()
+}
+
+// An admin may also change a shared view, since its owner may have left.
+pub fn Viewer.writable_views(self) -> sql.Writable<Views, sql.Everyone> {
+  Views.rows().where("(owner_id = {@account.id} or (is_shared and {@account.role == :admin}))")
+}

@@ -92,5 +92,18 @@ pub Migrations is db.Schema {
           or not exists (select 1 from hold where inmate_id = inmate.id and lifted_on is null)
         """,
     ),
+    db.step(
+      "create_saved_view",
+      """
+        create table saved_view (
+          id bigserial primary key,
+          owner_id bigint not null references account,
+          name text not null,
+          filter_text text not null,
+          sort_text text not null,
+          is_shared boolean not null,
+          unique (owner_id, name))
+        """,
+    ),
   ]
 }

@@ -65,3 +65,12 @@ pub fn names(client: TestClient, path: Str) -> Text {
   reply = client.get(path)
   List.filled_by(reply.int_at("items.size"), i => reply.text_at("items.{i}.name")).join(" ")
 }
+
+pub fn view_json(name: Str, filter: Str, is_shared: Bool = false) -> Text {
+  json.object().put("name", name).put("filter", filter).put("is_shared", is_shared).finish()
+}
+
+// Returns the new view's path.
+pub fn save_view(client: TestClient, name: Str, filter: Str, is_shared: Bool = false) -> Text {
+  "/views/{client.post("/views", view_json(name, filter, is_shared)).int_at("id")}"
+}

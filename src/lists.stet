@@ -66,11 +66,13 @@ fn people_table(scope: Scope, listing: Listing) -> db_query.Table {
   )
 }
 
-// Fails with a 400 that says what's wrong, if the search isn't valid.
 fn Search.query(self, scope: Scope, listing: Listing) -> Query {
   sort = filters.parse_sort(if @sort.is_blank() { "release_date" } else { @sort })
   db_query.build("people", @parsed_filter(), sort, _ => people_table(scope, listing))
 }
+
+// Fails with a 400 that says what's wrong, if the search can't be run.
+pub fn Search.validate(self, scope: Scope) { _ = @query(scope, :roster) }
 
 pub fn page(
   edit tx: Tx,

@@ -19,6 +19,7 @@ import ./inmates
 import ./lists
 import ./morning
 import ./office
+import ./views
 
 fn add_routes(edit router: http.Router<Text>) {
   accounts.add_routes(edit router)
@@ -27,6 +28,7 @@ fn add_routes(edit router: http.Router<Text>) {
   holds.add_routes(edit router)
   departures.add_routes(edit router)
   lists.add_routes(edit router)
+  views.add_routes(edit router)
   router.background(morning.run)
   router.health("/healthz", () => true)
 }
