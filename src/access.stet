@@ -143,6 +143,22 @@ pub fn Scope.holds_of(self, inmate_id: Int) -> sql.Writable<Holds> {
   @holds().under_parent(inmate_id)
 }
 
+pub type Victims {}
+
+Victims is tables.OfParent {
+  Parent = Inmates
+  name = "victim"
+  parent_column = "inmate_id"
+}
+
+pub fn Scope.victims(self) -> sql.Writable<Victims, sql.Children> {
+  Victims.under(@inmates().as_parents()).writable()
+}
+
+pub fn Scope.victims_of(self, inmate_id: Int) -> sql.Writable<Victims> {
+  @victims().under_parent(inmate_id)
+}
+
 pub type Views {}
 
 Views is tables.Shared {

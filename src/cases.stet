@@ -9,6 +9,7 @@ import ./access { Scope }
 import ./custody { Custody, Hold }
 import ./office
 import ./sentences { Credit, RecordDate, Sentence, SentenceDays }
+import ./timing { Notice, NoticeDays, Release }
 
 pub type Status = in_custody | released | transferred
 pub Status is Json
@@ -23,11 +24,35 @@ pub data Inmate is Row {
   status: Status,
 }
 
+// A victim who hasn't withdrawn.
+pub data Victim { id: Int, name: Text, email: Text, last_notice: Notice? }
+
 // A case as it stands `today`. Its inmate's row is locked.
-pub data Case { inmate: Inmate, custody: Custody, today: Date }
+pub data Case {
+  inmate: Inmate,
+  custody: Custody,
+  victims: List<Victim>,
+  notice_days: NoticeDays,
+  today: Date,
+}
+
+// The release that victims are told of. Every notice and every late flag starts from this.
+pub fn Case.release(self) -> Release? {
+  claim (result is none) == any hold in @custody.holds { hold.lifted_on is none }
+  claim if result is some(release) {
+    release.date == @inmate.release_date and release.notice_days == @notice_days
+  }
+
+  if @custody.is_held() { return none }
+  Release { date: @inmate.release_date, notice_days: @notice_days }
+}
+
+fn Case.late_after(self) -> Date? {
+  (try @release()).late_after(@victims.map(victim => victim.last_notice))
+}
 
 // Someone outside the scope gets 404, as if they didn't exist.
-fn lock(edit tx: Tx, scope: Scope, id: Int) -> Inmate {
+pub fn lock(edit tx: Tx, scope: Scope, id: Int) -> Inmate {
   error.found(tx.find_for_update<Inmate>(scope.inmates(), id))
 }
 
@@ -63,17 +88,35 @@ fn custody_of(edit tx: Tx, scope: Scope, inmate: Inmate) -> Custody {
   }
 }
 
-// Saves what follows from the case's facts today. A closed case keeps what it had.
-pub fn recompute(edit tx: Tx, scope: Scope, id: Int) -> Case {
-  stored = lock(edit tx, scope, id)
-  today = office.today()
-  custody = custody_of(edit tx, scope, stored)
-  if stored.status != :in_custody { return Case { inmate: stored, custody, today } }
+data VictimRow is Row { id: Int, name: Text, email: Text }
 
-  release_date = custody.release_date(today)
-  tx.must_change("""
-    update {scope.inmates()}
-    set release_date = {release_date}, recompute_at = {office.next_morning()} where id = {id}
+fn victims_of(edit tx: Tx, scope: Scope, id: Int) -> List<Victim> {
+  rows = tx.all<VictimRow>("""
+    select id, name, email from {scope.victims_of(id)} where withdrawn_on is null order by id
     """)
-  Case { inmate: Inmate { ..stored, release_date }, custody, today }
+  rows.map(row => Victim { id: row.id, name: row.name, email: row.email, last_notice: none })
+}
+
+// Saves what follows from the case's facts today. A closed case keeps its date and its flag.
+pub fn recompute(edit tx: Tx, scope: Scope, id: Int) -> Case {
+  inmate = lock(edit tx, scope, id)
+  var case = Case {
+    inmate,
+    custody: custody_of(edit tx, scope, inmate),
+    victims: victims_of(edit tx, scope, id),
+    notice_days: office.notice_days(),
+    today: office.today(),
+  }
+
+  if inmate.status == :in_custody {
+    case.inmate.release_date = case.custody.release_date(case.today)
+    tx.must_change("""
+      update {scope.inmates()}
+      set release_date = {case.inmate.release_date}, notice_days = {case.notice_days},
+        late_after = {case.late_after()}, recompute_at = {office.next_morning()}
+      where id = {id}
+      """)
+  }
+
+  case
 }

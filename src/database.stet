@@ -105,5 +105,23 @@ pub Migrations is db.Schema {
           unique (owner_id, name))
         """,
     ),
+    db.step(
+      "create_victim",
+      """
+        create table victim (
+          id bigserial primary key,
+          inmate_id bigint not null references inmate,
+          name text not null,
+          email text not null,
+          registered_on date not null,
+          registered_by bigint not null references account,
+          withdrawn_on date,
+          withdrawn_by bigint references account);
+        create index victim_by_inmate on victim (inmate_id, id);
+        create unique index victim_registered_once on victim (inmate_id, lower(email))
+          where withdrawn_on is null;
+        alter table inmate add column notice_days integer, add column late_after date
+        """,
+    ),
   ]
 }

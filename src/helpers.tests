@@ -74,3 +74,11 @@ pub fn view_json(name: Str, filter: Str, is_shared: Bool = false) -> Text {
 pub fn save_view(client: TestClient, name: Str, filter: Str, is_shared: Bool = false) -> Text {
   "/views/{client.post("/views", view_json(name, filter, is_shared)).int_at("id")}"
 }
+
+// Registers NAME@example.org, and returns the new victim's path.
+pub fn add_victim(inmate: Str, name: Str) -> Text {
+  body = json.object().put("name", name).put("email", "{name}@example.org").finish()
+  "{inmate}/victims/{admin().post("{inmate}/victims", body).int_at("id")}"
+}
+
+pub fn is_late(inmate: Str) -> Bool { admin().get(inmate).json_at("notice_late") == "true" }

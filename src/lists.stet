@@ -61,6 +61,8 @@ fn people_table(scope: Scope, listing: Listing) -> db_query.Table {
       db_query.column("left_on", :date),
       db_query.column("is_held", :bool),
       db_query.column("held_for", :text),
+      db_query.column("notice_requested", :bool),
+      db_query.column("notice_late", :bool),
     ],
     rule: listing.rule(),
   )

@@ -19,6 +19,7 @@ import ./inmates
 import ./lists
 import ./morning
 import ./office
+import ./victims
 import ./views
 
 fn add_routes(edit router: http.Router<Text>) {
@@ -27,9 +28,11 @@ fn add_routes(edit router: http.Router<Text>) {
   credits.add_routes(edit router)
   holds.add_routes(edit router)
   departures.add_routes(edit router)
+  victims.add_routes(edit router)
   lists.add_routes(edit router)
   views.add_routes(edit router)
   router.background(morning.run)
+  router.background(morning.apply_notice_days)
   router.health("/healthz", () => true)
 }
 

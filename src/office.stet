@@ -3,17 +3,20 @@ import settings
 import time { Date }
 import tzdata
 import zone
+import ./timing { NoticeDays }
 
-pub type Office { local: zone.Zone }
+pub type Office { local: zone.Zone, notice_days: NoticeDays }
 
 // TIME_ZONE has no default, since a wrong one would put releases on the wrong day.
 pub fn from_settings() -> Office {
   local = settings.parsed("TIME_ZONE", tzdata.load, "a zone such as America/Chicago")
     else fail settings.invalid("TIME_ZONE", "it isn't set")
-  Office { local }
+  Office { local, notice_days: settings.int("NOTICE_DAYS", 1, 365) else 30 }
 }
 
 fn current() -> Frozen<Office> { settings.Given<Office>.get() }
+
+pub fn notice_days() -> NoticeDays { current().notice_days }
 
 pub fn date_of(moment: Moment) -> Date { current().local.to_local(moment).date }
 

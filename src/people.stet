@@ -19,20 +19,27 @@ pub data Person is Row {
   left_on: Date?,
   is_held: Bool,
   held_for: Text?,  // The agencies that have an active hold, as one text that a filter can search.
+  notice_requested: Bool,
+  notice_late: Bool,
 }
 
 pub Person is Json { writes_null = true }
 
 // Holds are read from their own table each time, so no list depends on a stored copy of them.
+// And a release turns late by the calendar alone, even if no job is running.
 pub fn in_scope(scope: Scope) -> sql.Rows<Person> {
   today = office.today()
   active_holds = scope.holds().where("lifted_on is null")
+  active_victims = scope.victims().where("withdrawn_on is null")
   """
     select id, booking_number, name, unit, sentence_start, sentence_days, release_date,
       release_date - {today}::date as days_left, status, left_on,
       exists (select 1 from {active_holds} active where active.inmate_id = person.id) as is_held,
       (select string_agg(distinct agency, '; ' order by agency) from {active_holds} active
-        where active.inmate_id = person.id) as held_for
+        where active.inmate_id = person.id) as held_for,
+      exists (select 1 from {active_victims} active where active.inmate_id = person.id)
+        as notice_requested,
+      coalesce(late_after < {today}::date, false) as notice_late
     from {scope.inmates()} person
     """
 }

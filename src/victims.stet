@@ -1,0 +1,76 @@
+// Victims who have asked to be told of a release. Only clerks see who they are.
+import error
+import json { Json }
+import smtp
+import sql { Row }
+import time { Date }
+import server/db { Page, Tx }
+import server/http { Created }
+import server/verbs { Verbs }
+import ./access { Clerk }
+import ./api { Added, Line, Paging }
+import ./cases
+import ./office
+
+pub fn add_routes(edit router: http.Router<Text>) {
+  router.change("POST /inmates/:id/victims", register_victim)
+  router.query("GET /inmates/:id/victims", list_victims)
+  router.change("POST /inmates/:id/victims/:victim_id/withdraw", withdraw_victim)
+}
+
+const max_per_inmate = 1_000
+
+type Email = Text where smtp.Address.parse(it) is not none, "must be an email address"
+
+data NewVictim is Json { name: Line, email: Email }
+
+fn register_victim(clerk: Clerk, edit tx: Tx, id: Int, new: NewVictim) -> Created<Added> {
+  victims = clerk.scope().victims_of(id)
+  cases.change(edit tx, clerk.scope(), id, same => {
+    api.require_room(same.one<Int>("select count(*) from {victims}"), max_per_inmate)
+    twin = same.one<Int>("""
+      select id from {victims} where lower(email) = lower({new.email}) and withdrawn_on is null
+      """)
+    if twin is not none {
+      fail error.conflict("That address is registered.", code: "registered")
+    }
+
+    api.created(same.execute_one<Added>("""
+      insert into {victims} (name, email, registered_on, registered_by)
+      values ({new.name}, {new.email}, {office.today()}, {clerk.account.id}) returning id
+      """))
+  })
+}
+
+data ListedVictim is Row {
+  id: Int,
+  name: Text,
+  email: Text,
+  registered_on: Date,
+  registered_by: Int,
+  withdrawn_on: Date?,
+  withdrawn_by: Int?,
+}
+
+ListedVictim is Json { writes_null = true }
+
+fn list_victims(clerk: Clerk, edit tx: Tx, id: Int, paging: Paging) -> Page<ListedVictim> {
+  cases.require_visible(edit tx, clerk.scope(), id)
+  tx.page<ListedVictim>(clerk.scope().victims_of(id), "id", paging.page())
+}
+
+// This works on a closed case too, where it stops a notice that's still owed.
+fn withdraw_victim(clerk: Clerk, edit tx: Tx, id: Int, victim_id: Int) {
+  scope = clerk.scope()
+  _ = cases.lock(edit tx, scope, id)
+  victim = error.found(tx.find<ListedVictim>(scope.victims_of(id), victim_id))
+  if victim.withdrawn_on is not none {
+    fail error.conflict("That victim has withdrawn already.", code: "already_withdrawn")
+  }
+
+  tx.must_change("""
+    update {scope.victims_of(id)}
+    set withdrawn_on = {office.today()}, withdrawn_by = {clerk.account.id} where id = {victim_id}
+    """)
+  _ = cases.recompute(edit tx, scope, id)
+}
