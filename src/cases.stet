@@ -17,11 +17,13 @@ pub Status is Row
 
 pub data Inmate is Row {
   id: Int,
+  booking_number: Text,
   name: Text,
   sentence_start: RecordDate,
   sentence_days: SentenceDays,
   release_date: Date,
   status: Status,
+  left_on: Date?,
 }
 
 // A victim who hasn't withdrawn.
@@ -45,6 +47,11 @@ pub fn Case.release(self) -> Release? {
 
   if @custody.is_held() { return none }
   Release { date: @inmate.release_date, notice_days: @notice_days }
+}
+
+// Returns the day from which the victim is owed a mail, or none if there's nothing to tell them.
+pub fn Case.mail_day(self, victim: Victim) -> Date? {
+  (try @release()).mail_day(victim.last_notice, @today)
 }
 
 fn Case.late_after(self) -> Date? {

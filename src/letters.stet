@@ -1,0 +1,53 @@
+// What a notice says.
+import time { Date }
+import zone
+import ./cases { Case, Victim }
+
+pub const subject: Str = "Notice of release from custody"
+
+pub data Letter { inmate_id: Int, victim_id: Int, email: Text, release_date: Date, text: Text }
+
+// Returns the letter that a victim is owed today, if any.
+pub fn owed_to(case: Case, victim: Victim) -> Letter? {
+  claim (result is not none)
+    == (case.mail_day(victim) is some(day) and day.day_number() <= case.today.day_number())
+  claim if result is some(letter) {
+    letter.email == victim.email and letter.release_date == case.inmate.release_date
+  }
+
+  // Nobody is told of the release of a person whom an agency wants.
+  claim if result is not none {
+    every hold in case.custody.holds { hold.lifted_on is not none }
+  }
+
+  if case.today < (try case.mail_day(victim)) { return none }
+  Letter {
+    inmate_id: case.inmate.id,
+    victim_id: victim.id,
+    email: victim.email,
+    release_date: case.inmate.release_date,
+    text: text_for(case, victim),
+  }
+}
+
+fn text_for(case: Case, victim: Victim) -> Text {
+  """
+    Dear {victim.name},
+
+    {case.inmate.name} (booking number {case.inmate.booking_number}) {news(case)}
+
+    This replaces any earlier notice about this person. You are receiving it because you asked to be told of their release. To change or withdraw that request, contact the county records office.
+    """
+}
+
+fn news(case: Case) -> Text {
+  if case.inmate.left_on is some(day) { return "was released on {in_words(day)}." }
+  date = in_words(case.inmate.release_date)
+  if case.inmate.release_date <= case.today {
+    "became due for release on {date}, and may be released at any time."
+  } else {
+    "is expected to be released on {date}. We will write again if that date changes."
+  }
+}
+
+fn in_words(date: Date) -> Text { zone.format("%A, %B %-d, %Y", date.start_of_day()) }
