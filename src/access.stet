@@ -159,6 +159,23 @@ pub fn Scope.victims_of(self, inmate_id: Int) -> sql.Writable<Victims> {
   @victims().under_parent(inmate_id)
 }
 
+pub type Notices {}
+
+Notices is tables.OfParent {
+  Parent = Inmates
+  name = "notice"
+  parent_column = "inmate_id"
+  mentions = ["victim_id"]
+}
+
+pub fn Scope.notices(self) -> sql.Writable<Notices, sql.Children> {
+  Notices.under(@inmates().as_parents()).writable()
+}
+
+pub fn Scope.notices_of(self, inmate_id: Int) -> sql.Writable<Notices> {
+  @notices().under_parent(inmate_id)
+}
+
 pub type Views {}
 
 Views is tables.Shared {

@@ -26,8 +26,8 @@ pub data Inmate is Row {
   left_on: Date?,
 }
 
-// A victim who hasn't withdrawn.
-pub data Victim { id: Int, name: Text, email: Text, last_notice: Notice? }
+// A victim who hasn't withdrawn. `retry_at` is set if the last attempt to mail them failed.
+pub data Victim { id: Int, name: Text, email: Text, last_notice: Notice?, retry_at: Moment? = none }
 
 // A case as it stands `today`. Its inmate's row is locked.
 pub data Case {
@@ -52,6 +52,16 @@ pub fn Case.release(self) -> Release? {
 // Returns the day from which the victim is owed a mail, or none if there's nothing to tell them.
 pub fn Case.mail_day(self, victim: Victim) -> Date? {
   (try @release()).mail_day(victim.last_notice, @today)
+}
+
+// Returns who is to be mailed next, and when. A victim whose mail has failed waits behind the rest.
+pub fn Case.next_mail(self) -> (Victim, Moment)? {
+  owed = @victims.filter_map(victim => {
+    earliest = office.start_of(try @mail_day(victim))
+    some((copy victim, max(earliest, victim.retry_at else earliest)))
+  })
+
+  owed.min_by(((_, at)) => at)
 }
 
 fn Case.late_after(self) -> Date? {
@@ -95,13 +105,34 @@ fn custody_of(edit tx: Tx, scope: Scope, inmate: Inmate) -> Custody {
   }
 }
 
-data VictimRow is Row { id: Int, name: Text, email: Text }
+data VictimRow is Row {
+  id: Int,
+  name: Text,
+  email: Text,
+  retry_at: Moment?,
+  release_date: Date?,  // This and `sent_on` are their last notice's.
+  sent_on: Date?,
+}
 
 fn victims_of(edit tx: Tx, scope: Scope, id: Int) -> List<Victim> {
   rows = tx.all<VictimRow>("""
-    select id, name, email from {scope.victims_of(id)} where withdrawn_on is null order by id
+    select victim.id, victim.name, victim.email, victim.retry_at, latest.release_date, latest.sent_on
+    from {scope.victims_of(id)} victim
+    left join lateral (
+      select release_date, sent_on from {scope.notices_of(id)} notice
+      where notice.victim_id = victim.id order by notice.id desc limit 1) latest on true
+    where victim.withdrawn_on is null order by victim.id
     """)
-  rows.map(row => Victim { id: row.id, name: row.name, email: row.email, last_notice: none })
+  rows.map(row => Victim {
+    id: row.id,
+    name: row.name,
+    email: row.email,
+    last_notice: row.release_date.map(release_date => Notice {
+      release_date,
+      sent_on: row.sent_on,
+    }),
+    retry_at: row.retry_at,
+  })
 }
 
 // Saves what follows from the case's facts today. A closed case keeps its date and its flag.
@@ -125,5 +156,8 @@ pub fn recompute(edit tx: Tx, scope: Scope, id: Int) -> Case {
       """)
   }
 
+  // A victim who wasn't reached before a release is still told of it.
+  mail_due_at = case.next_mail().map(((_, at)) => at)
+  tx.must_change("update {scope.inmates()} set mail_due_at = {mail_due_at} where id = {id}")
   case
 }

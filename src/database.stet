@@ -116,11 +116,35 @@ pub Migrations is db.Schema {
           registered_on date not null,
           registered_by bigint not null references account,
           withdrawn_on date,
-          withdrawn_by bigint references account);
-        create index victim_by_inmate on victim (inmate_id, id);
+          withdrawn_by bigint references account,
+          unique (inmate_id, id));
         create unique index victim_registered_once on victim (inmate_id, lower(email))
           where withdrawn_on is null;
         alter table inmate add column notice_days integer, add column late_after date
+        """,
+    ),
+    db.step(
+      "create_notice",
+      """
+        create table notice (
+          id bigserial primary key,
+          inmate_id bigint not null references inmate,
+          victim_id bigint not null,
+          email text not null,
+          release_date date not null,
+          body text not null,
+          logged_at timestamptz not null default now(),
+          sent_at timestamptz,
+          sent_on date,
+          foreign key (inmate_id, victim_id) references victim (inmate_id, id),
+          check ((sent_at is null) = (sent_on is null)));
+        create index notice_by_inmate on notice (inmate_id, id);
+        create index notice_by_victim on notice (victim_id, id);
+        alter table victim add column mail_failure text, add column retry_at timestamptz;
+        alter table inmate
+          add column mail_due_at timestamptz,
+          add column mail_attempts bigint not null default 0;
+        create index inmate_to_mail on inmate (mail_due_at, id) where mail_due_at is not null
         """,
     ),
   ]

@@ -2,7 +2,7 @@
 // and clock. It begins on Monday 2027-03-01, at 03:00 by the office's clock.
 import json
 import server/db { Schema }
-import server/scenarios { TestClient, as_user }
+import server/scenarios { Checkpoint, TestClient, as_user, becomes_true, mail_relay_address, wait }
 import server/test_db
 import ./database
 import ./main
@@ -10,7 +10,12 @@ import ./main
 const admin_token: Str = "the-admin-token-for-tests"
 
 pub fn with_server(scene: fn()) {
-  settings: [Str] = ["ADMIN_TOKEN={admin_token}", "TIME_ZONE=America/Chicago"]
+  settings: [Str] = [
+    "ADMIN_TOKEN={admin_token}",
+    "TIME_ZONE=America/Chicago",
+    "SMTP={mail_relay_address("smtp")}",
+    "MAIL_FROM=records@example.gov",
+  ]
   test_db.run(main.main, database.Migrations.steps, settings: settings, scene)
 }
 
@@ -82,3 +87,14 @@ pub fn add_victim(inmate: Str, name: Str) -> Text {
 }
 
 pub fn is_late(inmate: Str) -> Bool { admin().get(inmate).json_at("notice_late") == "true" }
+
+// The text of each mail that has reached NAME@example.org.
+pub fn mails(since: Checkpoint, name: Str) -> List<Text> {
+  since.outgoing_calls("MAIL {name}@example.org").map(mail => copy mail.body)
+}
+
+// Waits until the victim's latest mail has these words, and the server has saved that it's sent.
+pub fn wait_for_mail(since: Checkpoint, name: Str, words: Str) {
+  expect becomes_true(1m, () => mails(since, name).last() is some(text) and text.contains(words))
+  wait(1s)
+}

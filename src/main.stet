@@ -2,7 +2,6 @@
 // ahead of each release. Any number of copies can share the database. NOTES.md has the rules that
 // must always hold, and README.md says what checks each of them.
 
-import cores
 import keys
 import settings
 import system
@@ -17,6 +16,7 @@ import ./departures
 import ./holds
 import ./inmates
 import ./lists
+import ./mailing
 import ./morning
 import ./office
 import ./victims
@@ -31,8 +31,6 @@ fn add_routes(edit router: http.Router<Text>) {
   victims.add_routes(edit router)
   lists.add_routes(edit router)
   views.add_routes(edit router)
-  router.background(morning.run)
-  router.background(morning.apply_notice_days)
   router.health("/healthz", () => true)
 }
 
@@ -47,6 +45,7 @@ fn main() {
   }
 
   our_office = office.from_settings()
+  mailer = mailing.from_settings()
   http_config = http.Config { max_body: 65_536 }
 
   // Check the settings first, since a migration can't be undone.
@@ -57,18 +56,19 @@ fn main() {
   var opened = db.open_from_settings(db.all_serializable())
   opened.migrate<database.Migrations>()
 
-  // Up to four cores serve requests. They share what's created above, and the database's
-  // connections. Each has its own copy of anything that's created inside this call.
-  cores.each(config.core_count(port), _ => {
-    with Db = opened, settings.Given = settings.give(our_office) {
-      http.serve(
-        host,
-        port,
-        http_config,
-        request => access.sign_in(request, admin_token),
-        http.json_errors,
-        add_routes,
-      )
-    }
-  })
+  with Db = opened, settings.Given = settings.give(our_office) {
+    http.serve(
+      host,
+      port,
+      http_config,
+      request => access.sign_in(request, admin_token),
+      http.json_errors,
+      router => {
+        add_routes(edit router)
+        router.background(morning.run)
+        router.background(morning.apply_notice_days)
+        router.background(() => mailer.run())
+      },
+    )
+  }
 }

@@ -20,6 +20,8 @@ pub fn notice_days() -> NoticeDays { current().notice_days }
 
 pub fn date_of(moment: Moment) -> Date { current().local.to_local(moment).date }
 
+pub fn start_of(date: Date) -> Moment { current().local.start_of_day(date) }
+
 pub fn today() -> Date { date_of(Clock.now()) }
 
 const mornings: zone.Cron = zone.parse_cron("0 5 * * *")

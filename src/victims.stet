@@ -10,6 +10,7 @@ import server/verbs { Verbs }
 import ./access { Clerk }
 import ./api { Added, Line, Paging }
 import ./cases
+import ./mailing { Failure }
 import ./office
 
 pub fn add_routes(edit router: http.Router<Text>) {
@@ -50,6 +51,7 @@ data ListedVictim is Row {
   registered_by: Int,
   withdrawn_on: Date?,
   withdrawn_by: Int?,
+  mail_failure: Failure?,
 }
 
 ListedVictim is Json { writes_null = true }

@@ -1,0 +1,132 @@
+// Mails the notices that are owed, to one victim of a case at a time.
+//
+// A notice is logged just before the relay can accept it, and marked as sent once it has. So a
+// crash can leave one unconfirmed, which is mailed again, but can't leave one out of the log.
+import error
+import json { Json }
+import settings
+import smtp
+import sql { Row }
+import server/db { Tx }
+import server/jobs
+import server/jobs_sql
+import server/mail
+import ./access
+import ./cases
+import ./letters { Letter }
+import ./office
+
+pub type Mailer { relay: mail.Relay, sender: smtp.Address }
+
+pub fn from_settings() -> Mailer {
+  sender = settings.parsed("MAIL_FROM", smtp.Address.parse, "an email address")
+    else fail settings.invalid("MAIL_FROM", "it isn't set")
+  var relay = mail.relay("SMTP")
+  if settings.has("SMTP_LOGIN") { relay = relay.with_login_from_env("SMTP_LOGIN") }
+  Mailer { relay, sender }
+}
+
+// A notice is never given up. Even a refusal may only be the relay's sending limit.
+pub table Failure | retry_after: Duration {
+  not_delivered   | 5m
+  unconfirmed     | 1h  // It may have arrived, so don't flood the victim.
+  refused         | 24h
+}
+
+pub Failure is Json
+pub Failure is Row
+
+type Outcome = sent(notice_id: Int, at: Moment) | failed(Failure) | no_longer_owed
+
+data Attempt { victim_id: Int, outcome: Outcome }
+data DueInmate is Row { id: Int }
+
+pub fn Mailer.run(self) {
+  jobs_sql.run_due(
+    "notices",
+    () => access.scope_for_jobs().inmates(),
+    "mail_due_at",
+    once_per: "mail_attempts",
+    next_letter,
+    job => Attempt { victim_id: job.value.victim_id, outcome: @send(job.value) },
+    save_attempt,
+    jobs.Options { try_timeout: mail.try_timeout },
+    pace: :one_peer,
+  )
+}
+
+fn next_letter(edit tx: Tx, due: DueInmate, _was_cut_short: Bool) -> Letter? {
+  case = cases.recompute(edit tx, access.scope_for_jobs(), due.id)
+  (victim, at) = try case.next_mail()
+  if at > Clock.now() { none } else { letters.owed_to(case, victim) }
+}
+
+fn Mailer.send(self, letter: Letter) -> Outcome {
+  address = smtp.Address.parse(letter.email) else panic("an address is checked when it's entered")
+  message = smtp.Mail {
+    sender: smtp.Mailbox { name: "", address: @sender },
+    to: [smtp.Mailbox { name: "", address }],
+    subject: letters.subject,
+    text: letter.text,
+  }
+
+  // There's no key, since a mailbox would hide a corrected notice that had the same one.
+  var notice_id: Int? = none, is_owed = true
+  verdict = mail.try_send_smtp_if(@relay, "", message, confirm: () => {
+    notice_id = db.transaction(tx => log_if_still_owed(edit tx, letter))
+    is_owed = notice_id is not none
+    is_owed
+  })
+
+  if not is_owed { return :no_longer_owed }
+  match verdict {
+    :done(_) => :sent(notice_id else panic("a mail is only sent once it's logged"), Clock.now())
+    :give_up(e, _) => failed(letter, :refused, e)
+    :outcome_unknown(e) => failed(letter, :unconfirmed, e)
+    :retry(e) | :busy(e) => failed(letter, :not_delivered, e)
+  }
+}
+
+fn failed(letter: Letter, failure: Failure, cause: error.Error) -> Outcome {
+  Log.line("the notice to victim {letter.victim_id} failed: {cause}")
+  :failed(failure)
+}
+
+// The relay may have been slow, so this looks again for a hold, a withdrawal or a new date. It
+// returns the logged notice's id.
+fn log_if_still_owed(edit tx: Tx, letter: Letter) -> Int? {
+  scope = access.scope_for_jobs()
+  case = cases.recompute(edit tx, scope, letter.inmate_id)
+  victim = try case.victims.first_where(each => each.id == letter.victim_id)
+  if (try letters.owed_to(case, victim)) != letter { return none }
+  tx.execute_one<Int>("""
+    insert into {scope.notices_of(letter.inmate_id)} (victim_id, email, release_date, body)
+    values ({letter.victim_id}, {letter.email}, {letter.release_date}, {letter.text}) returning id
+    """)
+}
+
+fn save_attempt(edit tx: Tx, found: DueInmate?, attempt: Attempt) {
+  id = (found else panic("inmates are never deleted")).id
+  scope = access.scope_for_jobs()
+  match attempt.outcome {
+    :sent(notice_id, at) => {
+      tx.must_change("""
+        update {scope.notices_of(id)} set sent_at = {at}, sent_on = {office.date_of(at)}
+        where id = {notice_id}
+        """)
+      tx.must_change("""
+        update {scope.victims_of(id)} set mail_failure = null, retry_at = null
+        where id = {attempt.victim_id}
+        """)
+    }
+    :failed(failure) => tx.must_change("""
+      update {scope.victims_of(id)}
+      set mail_failure = {failure}, retry_at = {Clock.now() + failure.retry_after}
+      where id = {attempt.victim_id}
+      """)
+    :no_longer_owed => {}
+  }
+
+  tx.must_change("update {scope.inmates()} set mail_attempts = mail_attempts + 1 where id = {id}")
+  _ = cases.recompute(edit tx, scope, id)
+}
