@@ -147,5 +147,20 @@ pub Migrations is db.Schema {
         create index inmate_to_mail on inmate (mail_due_at, id) where mail_due_at is not null
         """,
     ),
+    db_rules.on_insert(
+      "no_notice_on_hold",
+      "notice",
+      "not exists (select 1 from hold where inmate_id = new.inmate_id and lifted_on is null)",
+    ),
+    db_rules.on_delete("notice_is_kept", "notice", "false"),
+    db_rules.on_update(
+      "notice_is_only_confirmed",
+      "notice",
+      """
+        old.sent_at is null
+          and (new.inmate_id, new.victim_id, new.email, new.release_date, new.body, new.logged_at)
+            = (old.inmate_id, old.victim_id, old.email, old.release_date, old.body, old.logged_at)
+        """,
+    ),
   ]
 }

@@ -18,6 +18,7 @@ import ./inmates
 import ./lists
 import ./mailing
 import ./morning
+import ./notices
 import ./office
 import ./victims
 import ./views
@@ -29,6 +30,7 @@ fn add_routes(edit router: http.Router<Text>) {
   holds.add_routes(edit router)
   departures.add_routes(edit router)
   victims.add_routes(edit router)
+  notices.add_routes(edit router)
   lists.add_routes(edit router)
   views.add_routes(edit router)
   router.health("/healthz", () => true)
