@@ -1,4 +1,12 @@
-import server/scenarios { becomes_true, checkpoint, consistently, day, move_clock, set_peer, wait }
+import system
+import tasks
+import tzdata
+import server/db { Db }
+import server/scenarios {
+  kill, mail_relay_address, start, becomes_true, checkpoint, consistently, day, move_clock,
+  set_peer, wait,
+}
+import server/test_db
 import ./helpers {
   add_victim, admin, book_in, give_credit, is_late, lift, mails, put_on_hold, wait_for_mail,
   with_server,
@@ -63,7 +71,7 @@ test "an outage past the deadline flags the release, and the victim is still tol
     set_peer("smtp", :down)
     lee = book_in(admin(), "Lee", days: 30)
     _ = add_victim(lee, "vi")
-    expect becomes_true(1m, () => admin().get("{lee}/victims").contains("not_delivered"))
+    expect has_failure(lee, "not_delivered")
     expect not is_late(lee)
 
     move_clock(day)
@@ -76,5 +84,126 @@ test "an outage past the deadline flags the release, and the victim is still tol
     wait_for_mail(since, "vi", "was released on Thursday, April 1")
     expect is_late(lee) and not admin().get("{lee}/victims").contains("not_delivered")
     expect since.places_reached("vi@example.org").all(place => place is not :log)
+  })
+}
+
+fn has_failure(inmate: Str, failure: Str) -> Bool {
+  becomes_true(1m, () => admin().get("{inmate}/victims").contains(failure))
+}
+
+test "an address that the relay refuses is shown to clerks, and tried again the next day" {
+  with_server(() => {
+    (since, lee) = (checkpoint(), book_in(admin(), "Lee", days: 33))
+    set_peer("smtp", :status(550))
+    _ = add_victim(lee, "vi")
+    expect has_failure(lee, "refused")
+
+    set_peer("smtp", :ok)
+    _ = add_victim(lee, "wu")
+    wait_for_mail(since, "wu", "April 3")
+    expect mails(since, "vi").is_empty()
+    move_clock(day)
+    wait_for_mail(since, "vi", "April 3")
+  })
+}
+
+test "a mail that the relay never confirmed is logged, but doesn't count as notice" {
+  with_server(() => {
+    lee = book_in(admin(), "Lee", days: 30)
+    set_peer("smtp", :drop)
+    _ = add_victim(lee, "vi")
+    expect has_failure(lee, "unconfirmed")
+    expect admin().get("/notices").json_at("items.0.sent_at") == "null"
+    move_clock(day)
+    expect is_late(lee)
+  })
+}
+
+test "a wrong date that may have arrived is corrected, even back to the first one" {
+  with_server(() => {
+    (since, lee) = (checkpoint(), book_in(admin(), "Lee", days: 35))
+    _ = add_victim(lee, "vi")
+    wait_for_mail(since, "vi", "April 5")
+
+    set_peer("smtp", :stall)
+    _ = admin().patch(lee, `{"sentence_days":100}`)
+    wait_for_mail(since, "vi", "June 9")
+    _ = admin().patch(lee, `{"sentence_days":35}`)
+    kill()
+    set_peer("smtp", :ok)
+    start([])
+    wait_for_mail(since, "vi", "April 5")
+  })
+}
+
+fn in_chicago() -> office.Office {
+  office.Office { local: tzdata.load("America/Chicago") else panic("no zone"), notice_days: 30 }
+}
+
+fn test_mailer() -> Mailer {
+  relay =
+    settings.parse_peer(system.any_setting(mail_relay_address("smtp"))) else panic("not a peer")
+  sender = smtp.Address.parse("records@example.gov") else panic("not an address")
+  Mailer { relay: mail.any_relay(relay), sender }
+}
+
+// The test sends the letter itself, so that it can change the case after the letter was written.
+test "a letter is dropped if its case changes before the relay takes it" {
+  change = each("nothing", "hold", "withdrawal", "credit")
+  with_server(() => {
+    (since, lee) = (checkpoint(), book_in(admin(), "Lee", days: 30))
+    set_peer("smtp", :down)
+    victim = add_victim(lee, "vi")
+    expect has_failure(lee, "not_delivered")  // The server won't try again for five minutes.
+    set_peer("smtp", :ok)
+
+    with db.Pool = db.new_pool(),
+        Db = test_db.of_scene(),
+        settings.Given = settings.give(in_chicago()) {
+      case = db.transaction(tx => cases.recompute(edit tx, access.scope_for_jobs(), 1))
+      letter = letters.owed_to(case, case.victims[0]) else panic("a letter is owed")
+      match change {
+        "hold" => _ = put_on_hold(lee)
+        "withdrawal" => _ = admin().post("{victim}/withdraw", "")
+        "credit" => give_credit(lee, 1)
+        else => {}
+      }
+
+      outcome = test_mailer().send(letter)
+      expect if change == "nothing" { outcome is :sent(_, _) } else { outcome is :no_longer_owed }
+    }
+
+    expected = if change == "nothing" { 1 } else { 0 }
+    expect mails(since, "vi").size == expected
+    expect admin().get("/notices").int_at("items.size") == expected
+  })
+}
+
+test "whatever fails, a victim ends up with the right date, and each mail is in the log" {
+  set_time_limit(10m)
+  with_server(() => {
+    (since, lee) = (checkpoint(), book_in(admin(), "Lee", days: 35))
+    clerk = admin().with_header("idempotency-key", "credit")
+    credit = `{"days":1,"reason":"work"}`
+    _ = add_victim(lee, "vi")
+    simulate(() => {
+      _ = tasks.all(
+        () => wait(2s),
+        () => {
+          wait(500ms)
+          clerk.post("{lee}/credits", credit)
+        },
+      )
+    })
+
+    expect clerk.post("{lee}/credits", credit).status() == 201
+    expect becomes_true(5m, () => {
+      move_clock(1h)
+      wait(5s)
+      test_db.rows("select 1 from inmate where late_after is null").size == 1
+    })
+
+    expect mails(since, "vi").last() is some(text) and text.contains("April 4")
+    expect mails(since, "vi").size <= admin().get("/notices").int_at("items.size")
   })
 }

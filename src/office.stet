@@ -5,7 +5,7 @@ import tzdata
 import zone
 import ./timing { NoticeDays }
 
-pub type Office { local: zone.Zone, notice_days: NoticeDays }
+pub data Office { local: zone.Zone, notice_days: NoticeDays }
 
 // TIME_ZONE has no default, since a wrong one would put releases on the wrong day.
 pub fn from_settings() -> Office {
