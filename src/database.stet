@@ -138,6 +138,7 @@ pub Migrations is db.Schema {
           sent_on date,
           foreign key (inmate_id, victim_id) references victim (inmate_id, id),
           check ((sent_at is null) = (sent_on is null)));
+        create unique index notice_by_time on notice (logged_at, victim_id);
         create index notice_by_inmate on notice (inmate_id, id);
         create index notice_by_victim on notice (victim_id, id);
         alter table victim add column mail_failure text, add column retry_at timestamptz;

@@ -10,9 +10,9 @@ import ./api { Paging }
 
 pub fn add_routes(edit router: http.Router<Text>) { router.query("GET /notices", list_notices) }
 
-// `sent_at` and `sent_on` are null if the relay never confirmed the mail.
+// `sent_at` and `sent_on` are null if the relay never confirmed the mail. There's no `id`, whose
+// gaps would count other units' notices.
 data LoggedNotice is Row {
-  id: Int,
   inmate_id: Int,
   victim_id: Int,
   email: Text,
@@ -35,5 +35,5 @@ fn list_notices(
 ) -> Page<LoggedNotice> {
   var rows = clerk.scope().notices().read_only()
   if filter.inmate_id is some(id) { rows = rows.where("inmate_id = {id}") }
-  tx.page<LoggedNotice>(rows, "id desc", paging.page())
+  tx.page<LoggedNotice>(rows, "logged_at desc, victim_id desc", paging.page())
 }
