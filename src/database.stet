@@ -163,5 +163,11 @@ pub Migrations is db.Schema {
             = (old.inmate_id, old.victim_id, old.email, old.release_date, old.body, old.logged_at)
         """,
     ),
+
+    // Without this, the release list would first read past everyone who has ever left.
+    db.step(
+      "index_by_status",
+      "create index inmate_by_status on inmate (status, release_date, id)",
+    ),
   ]
 }

@@ -1,0 +1,119 @@
+#!/usr/bin/env python3
+"""Runs two copies of the built server on one database, with a large county's records.
+
+SMTP=log makes each copy print its mail, so the test can count what was sent.
+"""
+import concurrent.futures
+import datetime
+import json
+import os
+import subprocess
+import time
+import urllib.error
+import urllib.parse
+import urllib.request
+
+INMATES = int(os.environ.get("INMATES", 1500))
+TOKEN = "the-admin-token-for-this-script"
+PORTS = [int(os.environ["PORT"]), int(os.environ["PORT"]) + 1]
+TODAY = datetime.datetime.now(datetime.timezone.utc).date()
+
+
+def call(method, path, body=None, copy=0):
+    request = urllib.request.Request(
+        f"http://127.0.0.1:{PORTS[copy]}{path}",
+        method=method,
+        data=None if body is None else json.dumps(body).encode(),
+        headers={"authorization": f"Bearer {TOKEN}", "content-type": "application/json"},
+    )
+    with urllib.request.urlopen(request, timeout=60) as reply:
+        return json.loads(reply.read() or "null")
+
+
+def every_item(path, **query):
+    items = []
+    while True:
+        page = call("GET", f"{path}?{urllib.parse.urlencode(query)}")
+        items += page["items"]
+        if not page.get("next"):
+            return items
+        query["after"] = page["next"]
+
+
+def wait_until(condition, seconds=180):
+    deadline = time.monotonic() + seconds
+    while not condition():
+        assert time.monotonic() < deadline, "timed out"
+        time.sleep(0.5)
+
+
+def is_up(copy):
+    try:
+        return call("GET", "/me", copy=copy)
+    except OSError:
+        return False
+
+
+def start(copy):
+    settings = {
+        "PORT": str(PORTS[copy]),
+        "ADMIN_TOKEN": TOKEN,
+        "TIME_ZONE": "UTC",
+        "SMTP": "log",
+        "MAIL_FROM": "records@example.gov",
+    }
+    with open(f"server{copy}.log", "w") as log:
+        return subprocess.Popen(
+            [os.environ["PROGRAM"]], env=os.environ | settings, stdout=log, stderr=log
+        )
+
+
+# Every fifth person is held, and every third has a victim. All are close enough to be owed a notice.
+def enter(n):
+    copy = n % 2
+    inmate = {
+        "booking_number": f"B{n}",
+        "name": f"Person {n}",
+        "unit": "ABCD"[n % 4],
+        "sentence_start": str(TODAY),
+        "sentence_days": 35,
+    }
+    path = f"/inmates/{call('POST', '/inmates', inmate, copy)['id']}"
+    if n % 5 == 0:
+        call("POST", f"{path}/holds", {"agency": "Pine County", "reason": "warrant"}, copy)
+    if n % 3 == 0:
+        call("POST", f"{path}/victims", {"name": f"V{n}", "email": f"v{n}@example.org"}, copy)
+
+
+def check():
+    with concurrent.futures.ThreadPoolExecutor(4) as pool:
+        list(pool.map(enter, range(INMATES)))
+
+    def numbers(people):
+        return sorted(int(person["booking_number"][1:]) for person in people)
+
+    # This has as many comparisons as a filter may, once the sort key is counted.
+    widest = " or ".join(["is_held"] + [f"id != {n}" for n in range(498)])
+    view = call("POST", "/views", {"name": "Widest", "filter": widest})["id"]
+    assert numbers(every_item(f"/views/{view}/releases")) == [n for n in range(INMATES) if n % 5]
+    assert numbers(every_item(f"/views/{view}/transfers")) == list(range(0, INMATES, 5))
+
+    owed = [n for n in range(0, INMATES, 3) if n % 5]
+    wait_until(lambda: sum(1 for notice in every_item("/notices") if notice["sent_at"]) >= len(owed))
+    logged = sorted(notice["email"] for notice in every_item("/notices"))
+    assert logged == sorted(f"v{n}@example.org" for n in owed)
+    assert every_item("/releases", filter="notice_late") == []
+
+    printed = open("server0.log").read() + open("server1.log").read()
+    assert printed.count("Dear V") == len(owed), printed[-2000:]
+
+
+servers = [start(0), start(1)]
+try:
+    wait_until(lambda: is_up(0) and is_up(1))
+    check()
+finally:
+    for server in servers:
+        server.terminate()
+    for server in servers:
+        server.wait()
