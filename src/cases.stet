@@ -64,7 +64,16 @@ pub fn Case.next_mail(self) -> (Victim, Moment)? {
   owed.min_by(((_, at)) => at)
 }
 
+// Returns the day after which the release is flagged as late, or none if it won't be.
 fn Case.late_after(self) -> Date? {
+  claim (result is none)
+    == (@release() is none
+      or (@release() is some(release)
+        and every victim in @victims { timing.is_timely(victim.last_notice, release) }))
+  claim if result is some(day) {
+    day.day_number() == @inmate.release_date.day_number() - @notice_days
+  }
+
   (try @release()).late_after(@victims.map(victim => victim.last_notice))
 }
 

@@ -50,6 +50,14 @@ test "a new date is mailed at once, and is late if it's too near" {
   })
 }
 
+test "a long name with accents reaches the victim intact" {
+  with_server(() => {
+    (since, name) = (checkpoint(), "José Nguyễn" + "é".repeat(187))
+    _ = add_victim(book_in(admin(), name, days: 30), "vi")
+    wait_for_mail(since, "vi", name)
+  })
+}
+
 test "nothing is mailed about a held person until the hold is lifted" {
   with_server(() => {
     since = checkpoint()

@@ -15,7 +15,7 @@ pub data Notice { release_date: Date, sent_on: Date? }
 // A release that's expected on `date`. Someone who is held has none.
 pub data Release { date: Date, notice_days: NoticeDays }
 
-spec fn is_timely(last: Notice?, release: Release) -> Bool {
+pub spec fn is_timely(last: Notice?, release: Release) -> Bool {
   last is some(notice)
     and notice.release_date == release.date
     and notice.sent_on is some(sent_on)
