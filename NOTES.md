@@ -6,6 +6,8 @@
 - **Should a late notice delay a release?** We say no, since that would keep someone past their sentence. The release goes ahead and stays flagged.
 - **Should a victim be told of a hold or a transfer?** We send nothing about a held person, even if the victim was told a release date before the hold came.
 - **When does a credit count?** From its `effective_on` day, so one that's dated ahead doesn't move the expected date until that morning. A large one can then make a notice late.
+- **What about people with no sentence yet, or a life sentence?** The spec only speaks of sentences that end, so every record needs a start and a number of days.
+- **Can a release that was recorded by mistake be undone?** Not through the service. The person is entered again, under a new booking number.
 
 ## Rules that must always hold
 1. Nobody with an active outside hold is released, put on a release list or named in a release notice, whatever a saved view says. They are on the transfer list.
@@ -13,3 +15,22 @@
 3. No staff member sees or changes a person outside their own units, through a saved view or any other way.
 4. Nobody is released before their sentence, less their credits, has been served, and lost credits never make a sentence longer.
 5. Every notice that was sent is in the log, and stays there as it was sent.
+
+## Other rules
+- Every date is by the office's clock. A 30-day sentence that starts on 1 March ends on 31 March.
+- A release date is recomputed at every change to its record, before a departure or a mail, and at 05:00. A missed morning is made up when the server starts.
+- A credit is never edited or removed. An opposite credit undoes it.
+- A hold is active until a clerk lifts it. If that's after the sentence has ended, the release date is the day it was lifted.
+- The release list has everyone in custody who isn't held, and the transfer list everyone who is, however far off their date. A transfer can't be recorded before that date.
+- Once a person has left, their record and its late flag can't be changed, though a victim may still withdraw.
+- A victim's first notice goes out 7 days before the deadline, or at once if they register later than that.
+- A release is flagged from the day after its deadline. A victim who withdraws before the release no longer counts, and a held person is never flagged.
+- A victim who wasn't reached before a release is still mailed afterward.
+- A notice that the relay didn't confirm is logged with no `sent_at`, and doesn't count. Notices that were logged before a hold stay in the log.
+- A failed mail is tried again until it's sent or the victim withdraws: after 5 minutes, after an hour if it may have arrived, and after a day if the relay refused it.
+- A new NOTICE_DAYS applies to everyone in custody when the server starts.
+- A view is private unless it's shared. Every staff member can read a shared view's name and filter, and its owner or an admin can change it.
+- Someone outside the caller's units gets 404. A clerk can only enter or move a person into their own units. Units' names are matched exactly.
+- Booking numbers are unique across all units, so a clerk can learn that one is in use.
+- The first admin's account can't be changed, and its token is always ADMIN_TOKEN.
+- A person can have 5,000 credits, 1,000 holds and 1,000 victims, and an account 500 views. A filter can have 8,000 bytes and 500 comparisons.
