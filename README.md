@@ -64,8 +64,8 @@ A filter or a sort order can name `id`, `booking_number`, `name`, `unit`, `sente
 **Proved,** for the facts of a case once they've been read from the database:
 - A sentence ends after its days, less the credits in effect. Credits never lengthen it, or end it before it began.
 - A release is allowed exactly when no hold is active and the release date has come, and that date is never before the sentence has been served.
-- No letter is written about a person with an active hold. Otherwise a victim who doesn't know the date is owed one from a week before the deadline, or at once if they were told a wrong date.
-- The day after which a release counts as late is its deadline, unless every victim's last notice had the right date and was sent by then.
+- No letter is written about a person with an active hold. Otherwise a victim who doesn't know the date is owed one no later than a week before the deadline, and at once if they were told a wrong date.
+- The day after which a release counts as late is its deadline, unless the person is held, or every victim's last notice had the right date and was sent by then.
 
 **Checked on every call:** a list has nobody from outside the caller's units, and a release list has nobody who is held. The database itself refuses to release a held person, to record a departure before the release date, to log a new notice about a held person, and to delete or reword a logged notice.
 

@@ -51,6 +51,12 @@ pub fn Case.release(self) -> Release? {
 
 // Returns the day from which the victim is owed a mail, or none if there's nothing to tell them.
 pub fn Case.mail_day(self, victim: Victim) -> Date? {
+  claim if @release() is some(release) {
+    result == release.mail_day(victim.last_notice, @today)
+  } else {
+    result is none
+  }
+
   (try @release()).mail_day(victim.last_notice, @today)
 }
 
