@@ -169,5 +169,37 @@ pub Migrations is db.Schema {
       "index_by_status",
       "create index inmate_by_status on inmate (status, release_date, id)",
     ),
+    db_rules.always(
+      "no_transfer_without_hold",
+      "inmate",
+      """
+        status <> 'transferred'
+          or exists (select 1 from hold where inmate_id = inmate.id and lifted_on is null)
+        """,
+    ),
+
+    // nobody_leaves_early trusts the stored release date. This goes by the sentence and the
+    // credits.
+    db_rules.always(
+      "sentence_is_served",
+      "inmate",
+      """
+        left_on is null or left_on - sentence_start >= sentence_days - (
+          select least(greatest(coalesce(sum(days), 0), 0), inmate.sentence_days) from credit
+          where inmate_id = inmate.id and effective_on <= inmate.left_on)
+        """,
+    ),
+    db_rules.on_update(
+      "closed_case_is_final",
+      "inmate",
+      """
+        old.status = 'in_custody'
+          or (new.booking_number, new.name, new.unit, new.sentence_start, new.sentence_days,
+              new.release_date, new.notice_days, new.late_after, new.status, new.left_on, new.left_by)
+            is not distinct from
+            (old.booking_number, old.name, old.unit, old.sentence_start, old.sentence_days,
+              old.release_date, old.notice_days, old.late_after, old.status, old.left_on, old.left_by)
+        """,
+    ),
   ]
 }
