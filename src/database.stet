@@ -201,5 +201,28 @@ pub Migrations is db.Schema {
               old.release_date, old.notice_days, old.late_after, old.status, old.left_on, old.left_by)
         """,
     ),
+
+    // Staff are shown the stored `late_after`. This works it out again from the log, so a write
+    // that leaves it stale isn't saved. A closed case keeps its flag, even if the victim then
+    // withdraws.
+    db_rules.always(
+      "told_in_time_or_flagged",
+      "inmate",
+      """
+        case
+          when exists (select 1 from hold where inmate_id = inmate.id and lifted_on is null)
+            then late_after is null
+          when exists (
+            select 1 from victim
+            where victim.inmate_id = inmate.id and victim.withdrawn_on is null and (
+              select latest.release_date = inmate.release_date
+                and inmate.release_date - latest.sent_on >= inmate.notice_days
+              from notice latest where latest.inmate_id = inmate.id and latest.victim_id = victim.id
+              order by latest.id desc limit 1) is not true)
+            then release_date - late_after = notice_days
+          else late_after is null or status <> 'in_custody'
+        end
+        """,
+    ),
   ]
 }

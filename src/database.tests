@@ -2,9 +2,11 @@
 // faulty handler or another program might.
 import sql
 import server/db { Db }
-import server/scenarios
+import server/scenarios { checkpoint }
 import server/test_db
-import ./helpers { admin, book_in, give_credit, lift, put_on_hold, with_server }
+import ./helpers {
+  add_victim, admin, book_in, give_credit, lift, put_on_hold, wait_for_mail, with_server,
+}
 
 with scenarios
 
@@ -36,6 +38,15 @@ test "a transfer needs an active hold, and keeps it" {
   })
 }
 
+test "nobody is released before the stored date" {
+  with_server(() => {
+    _ = book_in(admin(), "Kim", days: 1)
+    expect outcome_of("update inmate set release_date = '2027-03-03'") == "saved"
+    expect force_out("released", "2027-03-02") == "a value is invalid"  // A check isn't named.
+    expect force_out("released", "2027-03-03") == "saved"
+  })
+}
+
 test "nobody leaves with time to serve, even if the stored date says that they may" {
   (credit, from_day, too_early, on_time) = each(
     (0, "2027-03-01", "2027-03-10", "2027-03-11"),
@@ -64,5 +75,75 @@ test "the record of someone who has left can't be changed" {
     ] {
       expect outcome.contains("closed_case_is_final")
     }
+  })
+}
+
+fn leaves_flag_wrong(statement: sql.Statement) -> Bool {
+  outcome_of(statement).contains("told_in_time_or_flagged")
+}
+
+test "a write that makes a release late isn't saved without the flag" {
+  with_server(() => {
+    since = checkpoint()
+    _ = add_victim(book_in(admin(), "Lee", days: 30), "vi")
+    wait_for_mail(since, "vi", "March 31")  // This is the last day that's in time.
+
+    expect leaves_flag_wrong("""
+      insert into victim (inmate_id, name, email, registered_on, registered_by)
+      values (1, 'wu', 'wu@example.org', '2027-03-01', 1)
+      """)
+    expect leaves_flag_wrong("update inmate set release_date = release_date + 1")
+    expect leaves_flag_wrong("update inmate set notice_days = 31")
+    expect leaves_flag_wrong("update inmate set notice_days = null")
+    expect leaves_flag_wrong("""
+      insert into notice (inmate_id, victim_id, email, release_date, body)
+      values (1, 1, 'vi@example.org', '2027-03-31', 'never confirmed')
+      """)
+    expect outcome_of("update inmate set notice_days = 31, late_after = '2027-02-28'") == "saved"
+  })
+}
+
+test "a flag can't be dropped, put off, or left on a release that isn't late" {
+  with_server(() => {
+    lee = book_in(admin(), "Lee", days: 100)
+    _ = add_victim(lee, "vi")
+    expect leaves_flag_wrong("update inmate set late_after = null")
+    expect leaves_flag_wrong("update inmate set late_after = late_after + 1")
+    expect leaves_flag_wrong("""
+      update inmate set status = 'released', left_on = release_date, late_after = null
+      """)
+
+    expect leaves_flag_wrong("update victim set withdrawn_on = registered_on")
+    expect leaves_flag_wrong("""
+      insert into hold (inmate_id, agency, reason, placed_on, placed_by)
+      values (1, 'Pine County', 'warrant', '2027-03-01', 1)
+      """)
+    _ = put_on_hold(lee)
+    expect leaves_flag_wrong("update hold set lifted_on = placed_on, lifted_by = 1")
+  })
+}
+
+fn log_again() -> Text {
+  outcome_of("""
+    insert into notice (inmate_id, victim_id, email, release_date, body)
+    select inmate_id, victim_id, email, release_date, body from notice where id = 1
+    """)
+}
+
+test "the log can't be altered, or have a new notice about a held person" {
+  with_server(() => {
+    // The release is late whatever the log says, so the flag's rule refuses none of these.
+    (since, lee) = (checkpoint(), book_in(admin(), "Lee", days: 20))
+    _ = add_victim(lee, "vi")
+    wait_for_mail(since, "vi", "Lee")
+    expect outcome_of("delete from notice").contains("notice_is_kept")
+    expect outcome_of("update notice set sent_on = sent_on - 1")
+      .contains("notice_is_only_confirmed")
+
+    expect log_again() == "saved"
+    expect outcome_of("update notice set body = '' where sent_at is null")
+      .contains("notice_is_only_confirmed")
+    _ = put_on_hold(lee)
+    expect log_again().contains("no_notice_on_hold")
   })
 }

@@ -1,7 +1,5 @@
 import tasks
-import server/db { Db }
 import server/scenarios { day, move_clock }
-import server/test_db
 import ./helpers { add_staff, admin, book_in, give_credit, lift, put_on_hold, with_server }
 
 with scenarios
@@ -69,23 +67,4 @@ test "when a hold and a release race, only one of them happens" {
 
     expect (held == 201 and released == "held") or (held == 409 and released == "done")
   })
-}
-
-test "the database itself refuses to release a held person, or anyone early" {
-  with_server(() => {
-    _ = put_on_hold(book_in(admin(), "Lee", days: 1))
-    _ = book_in(admin(), "Kim", days: 1)
-    with db.Pool = db.new_pool(), Db = test_db.of_scene() {
-      expect force_release("Lee", "2027-03-02") fails _
-      expect force_release("Kim", "2027-03-01") fails _
-      force_release("Kim", "2027-03-02")
-    }
-  })
-}
-
-fn force_release(name: Str, on_day: Str) {
-  _ = db.must_change("""
-    update inmate set status = 'released', left_on = {on_day}::text::date, left_by = 1
-    where name = {name}
-    """)
 }

@@ -1,7 +1,5 @@
-import server/db { Db }
 import server/scenarios { checkpoint }
-import server/test_db
-import ./helpers { add_staff, add_victim, admin, book_in, put_on_hold, wait_for_mail, with_server }
+import ./helpers { add_staff, add_victim, admin, book_in, wait_for_mail, with_server }
 
 with scenarios
 
@@ -30,27 +28,5 @@ test "the log has each notice as it was sent, newest first, for the unit's clerk
     expect ann.get("/notices").int_at("items.size") == 1 and not ann.get("/notices").contains("Lee")
     expect ann.get(about_lee).int_at("items.size") == 0
     expect add_staff("bo", "viewer", ["C"]).get("/notices").status() == 403
-  })
-}
-
-fn log_again() {
-  _ = db.must_change("""
-    insert into notice (inmate_id, victim_id, email, release_date, body)
-    select inmate_id, victim_id, email, release_date, body from notice where id = 1
-    """)
-}
-
-test "the database itself refuses to alter the log, or to log a notice about a held person" {
-  with_server(() => {
-    lee = notified("Lee", "vi")
-    with db.Pool = db.new_pool(), Db = test_db.of_scene() {
-      expect db.execute("delete from notice") fails _
-      expect db.execute("update notice set sent_on = sent_on - 1") fails _
-
-      log_again()
-      expect db.execute("update notice set body = '' where sent_at is null") fails _
-      _ = put_on_hold(lee)
-      expect log_again() fails _
-    }
   })
 }
