@@ -84,32 +84,55 @@ fn Case.late_after(self) -> Date? {
 }
 
 // Someone outside the scope gets 404, as if they didn't exist.
-pub fn lock(edit tx: Tx, scope: Scope, id: Int) -> Inmate {
+fn lock(edit tx: Tx, scope: Scope, id: Int) -> Inmate {
   error.found(tx.find_for_update<Inmate>(scope.inmates(), id))
-}
-
-// A case is closed once its person has left.
-pub fn lock_open(edit tx: Tx, scope: Scope, id: Int) {
-  if lock(edit tx, scope, id).status != :in_custody {
-    fail error.conflict("This person has left.", code: "already_left")
-  }
 }
 
 pub fn require_visible(edit tx: Tx, scope: Scope, id: Int) {
   _ = error.found(tx.find<Inmate>(scope.inmates(), id))
 }
 
-// Makes a change to an open case, and brings the rest of it up to date.
-pub inline fn change<R>(
+// Makes a change to a case, even a closed one, and brings the rest of it up to date. A rule in
+// main.stet has every write to a case come through here.
+pub inline fn amend<R: Owned>(
+  edit tx: Tx,
+  scope: Scope,
+  id: Int,
+  write: fn(edit Tx, Inmate) -> R fails error.Error,
+) -> R {
+  claim if succeeds {
+    after call_write returned _ { recompute(id: id) returned _ }
+  }
+
+  inmate = lock(edit tx, scope, id)
+  written = call_write(edit tx, inmate, write)
+  _ = recompute(edit tx, scope, id)
+  written
+}
+
+// A claim can't name a closure's call, but it can name this.
+inline fn call_write<R: Owned>(
+  edit tx: Tx,
+  inmate: Inmate,
+  write: fn(edit Tx, Inmate) -> R fails error.Error,
+) -> R {
+  write(edit tx, inmate)
+}
+
+// Like `amend`, but refuses a case that's closed because its person has left.
+pub inline fn change<R: Owned>(
   edit tx: Tx,
   scope: Scope,
   id: Int,
   write: fn(edit Tx) -> R fails error.Error,
 ) -> R {
-  lock_open(edit tx, scope, id)
-  written = write(edit tx)
-  _ = recompute(edit tx, scope, id)
-  written
+  amend(edit tx, scope, id, (same, inmate) => {
+    if inmate.status != :in_custody {
+      fail error.conflict("This person has left.", code: "already_left")
+    }
+
+    write(edit same)
+  })
 }
 
 fn custody_of(edit tx: Tx, scope: Scope, inmate: Inmate) -> Custody {
@@ -150,19 +173,34 @@ fn victims_of(edit tx: Tx, scope: Scope, id: Int) -> List<Victim> {
   })
 }
 
-// Saves what follows from the case's facts today. A closed case keeps its date and its flag.
-pub fn recompute(edit tx: Tx, scope: Scope, id: Int) -> Case {
-  inmate = lock(edit tx, scope, id)
+// Reads the case of an inmate whose row is locked, with the release date that it has today.
+pub fn current(edit tx: Tx, scope: Scope, inmate: Inmate) -> Case {
+  claim if succeeds and inmate.status == :in_custody {
+    result.inmate.release_date == result.custody.release_date(result.today)
+  }
+
+  claim if succeeds and inmate.status != :in_custody { result.inmate == inmate }
+
   var case = Case {
     inmate,
     custody: custody_of(edit tx, scope, inmate),
-    victims: victims_of(edit tx, scope, id),
+    victims: victims_of(edit tx, scope, inmate.id),
     notice_days: office.notice_days(),
     today: office.today(),
   }
 
   if inmate.status == :in_custody {
     case.inmate.release_date = case.custody.release_date(case.today)
+  }
+
+  case
+}
+
+// Saves what follows from the case's facts today. A closed case keeps its date and its flag.
+pub fn recompute(edit tx: Tx, scope: Scope, id: Int) -> Case {
+  inmate = lock(edit tx, scope, id)
+  case = current(edit tx, scope, inmate)
+  if inmate.status == :in_custody {
     tx.must_change("""
       update {scope.inmates()}
       set release_date = {case.inmate.release_date}, notice_days = {case.notice_days},

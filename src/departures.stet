@@ -18,16 +18,16 @@ fn transfer(clerk: Clerk, edit tx: Tx, id: Int) { depart(clerk, edit tx, id, :tr
 
 fn depart(clerk: Clerk, edit tx: Tx, id: Int, how: Departure) {
   scope = clerk.scope()
-  cases.lock_open(edit tx, scope, id)
-
-  // A credit may have come into effect since the last recomputation.
-  case = cases.recompute(edit tx, scope, id)
-  if case.custody.refusal(how, case.today) is some(refusal) { fail error_for(refusal) }
-  tx.must_change("""
-    update {scope.inmates()}
-    set status = {how}, left_on = {case.today}, left_by = {clerk.account.id}, recompute_at = null
-    where id = {id}
-    """)
+  cases.change(edit tx, scope, id, same => {
+    // A credit may have come into effect since the last recomputation.
+    case = cases.recompute(edit same, scope, id)
+    if case.custody.refusal(how, case.today) is some(refusal) { fail error_for(refusal) }
+    same.must_change("""
+      update {scope.inmates()}
+      set status = {how}, left_on = {case.today}, left_by = {clerk.account.id}, recompute_at = null
+      where id = {id}
+      """)
+  })
 }
 
 fn error_for(refusal: Refusal) -> error.Error {

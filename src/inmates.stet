@@ -26,6 +26,8 @@ data Details is Json, Row {
 }
 
 fn add_inmate(clerk: Clerk, edit tx: Tx, new: Details) -> Created<Added> {
+  claim if succeeds { cases.recompute returned _ }
+
   scope = clerk.scope()
 
   // The release date is a placeholder, until it's computed below.

@@ -96,37 +96,42 @@ fn failed(letter: Letter, failure: Failure, cause: error.Error) -> Outcome {
 // returns the logged notice's id.
 fn log_if_still_owed(edit tx: Tx, letter: Letter) -> Int? {
   scope = access.scope_for_jobs()
-  case = cases.recompute(edit tx, scope, letter.inmate_id)
-  victim = try case.victims.first_where(each => each.id == letter.victim_id)
-  if (try letters.owed_to(case, victim)) != letter { return none }
-  tx.execute_one<Int>("""
-    insert into {scope.notices_of(letter.inmate_id)} (victim_id, email, release_date, body)
-    values ({letter.victim_id}, {letter.email}, {letter.release_date}, {letter.text}) returning id
-    """)
+  cases.amend(edit tx, scope, letter.inmate_id, (same, inmate) => {
+    case = cases.current(edit same, scope, inmate)
+    victim = try case.victims.first_where(each => each.id == letter.victim_id)
+    if (try letters.owed_to(case, victim)) != letter { return none }
+    same.execute_one<Int>("""
+      insert into {scope.notices_of(letter.inmate_id)} (victim_id, email, release_date, body)
+      values ({letter.victim_id}, {letter.email}, {letter.release_date}, {letter.text}) returning id
+      """)
+  })
 }
 
 fn save_attempt(edit tx: Tx, found: DueInmate?, attempt: Attempt) {
   id = (found else panic("inmates are never deleted")).id
   scope = access.scope_for_jobs()
-  match attempt.outcome {
-    :sent(notice_id, at) => {
-      tx.must_change("""
-        update {scope.notices_of(id)} set sent_at = {at}, sent_on = {office.date_of(at)}
-        where id = {notice_id}
-        """)
-      tx.must_change("""
-        update {scope.victims_of(id)} set mail_failure = null, retry_at = null
+  cases.amend(edit tx, scope, id, (same, _) => {
+    match attempt.outcome {
+      :sent(notice_id, at) => {
+        same.must_change("""
+          update {scope.notices_of(id)} set sent_at = {at}, sent_on = {office.date_of(at)}
+          where id = {notice_id}
+          """)
+        same.must_change("""
+          update {scope.victims_of(id)} set mail_failure = null, retry_at = null
+          where id = {attempt.victim_id}
+          """)
+      }
+      :failed(failure) => same.must_change("""
+        update {scope.victims_of(id)}
+        set mail_failure = {failure}, retry_at = {Clock.now() + failure.retry_after}
         where id = {attempt.victim_id}
         """)
+      :no_longer_owed => {}
     }
-    :failed(failure) => tx.must_change("""
-      update {scope.victims_of(id)}
-      set mail_failure = {failure}, retry_at = {Clock.now() + failure.retry_after}
-      where id = {attempt.victim_id}
-      """)
-    :no_longer_owed => {}
-  }
 
-  tx.must_change("update {scope.inmates()} set mail_attempts = mail_attempts + 1 where id = {id}")
-  _ = cases.recompute(edit tx, scope, id)
+    same.must_change("""
+      update {scope.inmates()} set mail_attempts = mail_attempts + 1 where id = {id}
+      """)
+  })
 }

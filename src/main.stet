@@ -10,6 +10,7 @@ import server/db { Db, Tx }
 import server/http
 import ./access
 import ./accounts
+import ./cases
 import ./credits
 import ./database
 import ./departures
@@ -22,6 +23,21 @@ import ./notices
 import ./office
 import ./victims
 import ./views
+
+// No route or job changes a case without recomputing its release date, its flag and its next mail.
+// The first three of these recompute it. The fourth only schedules that, and the rest write other
+// tables.
+claim before Db.write() inside cases.amend,
+  cases.recompute,
+  inmates.add_inmate,
+  morning.apply_notice_days,
+  accounts.add_account,
+  accounts.replace_account,
+  accounts.replace_token,
+  accounts.revoke_token,
+  views.add_view,
+  views.replace_view,
+  views.delete_view { true }
 
 fn add_routes(edit router: http.Router<Text>) {
   accounts.add_routes(edit router)

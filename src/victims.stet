@@ -64,15 +64,15 @@ fn list_victims(clerk: Clerk, edit tx: Tx, id: Int, paging: Paging) -> Page<List
 // This works on a closed case too, where it stops a notice that's still owed.
 fn withdraw_victim(clerk: Clerk, edit tx: Tx, id: Int, victim_id: Int) {
   scope = clerk.scope()
-  _ = cases.lock(edit tx, scope, id)
-  victim = error.found(tx.find<ListedVictim>(scope.victims_of(id), victim_id))
-  if victim.withdrawn_on is not none {
-    fail error.conflict("That victim has withdrawn already.", code: "already_withdrawn")
-  }
+  cases.amend(edit tx, scope, id, (same, _) => {
+    victim = error.found(same.find<ListedVictim>(scope.victims_of(id), victim_id))
+    if victim.withdrawn_on is not none {
+      fail error.conflict("That victim has withdrawn already.", code: "already_withdrawn")
+    }
 
-  tx.must_change("""
-    update {scope.victims_of(id)}
-    set withdrawn_on = {office.today()}, withdrawn_by = {clerk.account.id} where id = {victim_id}
-    """)
-  _ = cases.recompute(edit tx, scope, id)
+    same.must_change("""
+      update {scope.victims_of(id)}
+      set withdrawn_on = {office.today()}, withdrawn_by = {clerk.account.id} where id = {victim_id}
+      """)
+  })
 }
