@@ -43,6 +43,8 @@ pub fn sign_in(request: http.SignInRequest, admin_token: keys.Key) -> auth.SignI
 
 // The account is read in the request's own transaction, so a lost role or unit counts at once.
 fn admitted(caller: SignedIn<Text>, edit tx: Tx, least: Role) -> Account {
+  claim if succeeds { Int(result.role) >= Int(least) }
+
   id = caller.id.to_int() else panic("sign_in gives an account's id")
   account = tx.find<Account>(Accounts.rows(), id) else panic("accounts are never deleted")
   if Int(account.role) < Int(least) { fail error.forbidden() }
@@ -59,8 +61,10 @@ pub Viewer is verbs.Caller<Text> {
   }
 }
 
+pub type ClerkAccount = Account where it.role != :viewer
+
 // Keeps the records of the people in their units.
-pub check Clerk { pub readonly account: Account }
+pub check Clerk { pub readonly account: ClerkAccount }
 
 pub Clerk is verbs.Caller<Text> {
   checks = ["viewer", "clerk"]
@@ -69,32 +73,46 @@ pub Clerk is verbs.Caller<Text> {
   }
 }
 
+type AdminAccount = Account where it.role == :admin
+
 // Manages the accounts.
-pub check Admin {}
+pub check Admin { account: AdminAccount }
 
 pub Admin is verbs.Caller<Text> {
   checks = ["viewer", "clerk", "admin"]
   fn admit(take by: SignedIn<Text>, _given: (), edit tx: Tx) -> Admin {
-    _ = admitted(by, edit tx, :admin)
-    Admin {}
+    Admin { account: admitted(by, edit tx, :admin) }
   }
 }
 
 // ## Scopes
 
 // The units that someone may reach. Every table about inmates is reached through one of these.
-pub type Scope { has_every_unit: Bool, units: List<Text> }
+pub type Scope { pub readonly role: Role, units: List<Text> }
 
-pub fn Scope.has(self, unit: Str) -> Bool { @has_every_unit or @units.any(own => own == unit) }
+pub fn Scope.has(self, unit: Str) -> Bool { @role == :admin or @units.any(own => own == unit) }
 
-fn Account.scope(self) -> Scope { Scope { has_every_unit: @role == :admin, units: @units } }
+fn Account.scope(self) -> Scope { Scope { role: @role, units: @units } }
 
-pub fn Viewer.scope(self) -> Scope { @account.scope() }
+// Only an admin reaches a unit that their account doesn't list.
+pub spec fn Account.sees(self, unit: Text) -> Bool { @role == :admin or @units.has(unit) }
 
-pub fn Clerk.scope(self) -> Scope { @account.scope() }
+pub fn Viewer.scope(self) -> Scope {
+  claim result.role == @account.role
+  claim every unit: Text { result.has(unit) == @account.sees(unit) }
+
+  @account.scope()
+}
+
+pub fn Clerk.scope(self) -> Scope {
+  claim result.role == @account.role
+  claim every unit: Text { result.has(unit) == @account.sees(unit) }
+
+  @account.scope()
+}
 
 // For background work, which has no caller. package.stet says which modules may call this.
-pub fn scope_for_jobs() -> Scope { Scope { has_every_unit: true, units: [] } }
+pub fn scope_for_jobs() -> Scope { Scope { role: :admin, units: [] } }
 
 // ## Tables
 
@@ -108,7 +126,7 @@ Inmates is tables.Shared { name = "inmate" }
 
 // A write that would put someone in a unit outside the scope fails with 403.
 pub fn Scope.inmates(self) -> sql.Writable<Inmates, sql.Everyone> {
-  Inmates.rows().restrict_to("({@has_every_unit} or unit = any({@units}))")
+  Inmates.rows().restrict_to("({@role == :admin} or unit = any({@units}))")
 }
 
 pub fn recompute_times() -> jobs_sql.Times<Inmates, tables.Nobody> {
@@ -151,8 +169,15 @@ Victims is tables.OfParent {
   parent_column = "inmate_id"
 }
 
-pub fn Scope.victims(self) -> sql.Writable<Victims, sql.Children> {
+fn Scope.victims(self) -> sql.Writable<Victims, sql.Children> {
   Victims.under(@inmates().as_parents()).writable()
+}
+
+pub data NoticeRequest is Row { inmate_id: Int }
+
+// All that a viewer may know of victims: a row for each one who is waiting for notice.
+pub fn Scope.notice_requests(self) -> sql.Rows<NoticeRequest> {
+  "select inmate_id from {@victims()} where withdrawn_on is null"
 }
 
 pub fn Scope.victims_of(self, inmate_id: Int) -> sql.Writable<Victims> {

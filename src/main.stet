@@ -39,6 +39,11 @@ claim before Db.write() inside cases.amend,
   views.replace_view,
   views.delete_view { true }
 
+// A viewer never changes a case, or reads its victims or its notices.
+claim before cases.lock(_, scope, _) { scope.role != :viewer }
+claim before access.Scope.victims_of(scope, _) { scope.role != :viewer }
+claim before access.Scope.notices(scope) { scope.role != :viewer }
+
 fn add_routes(edit router: http.Router<Text>) {
   accounts.add_routes(edit router)
   inmates.add_routes(edit router)

@@ -3,6 +3,7 @@ import time { Date }
 import zone
 import server/access_test { Customer }
 import server/scenarios { Checkpoint, checkpoint, day, move_clock, set_peer, wait }
+import server/test_db
 import ./helpers {
   add_staff, add_victim, admin, book_in, give_credit, is_late, lift, mails, names, put_on_hold,
   save_view, with_server,
@@ -124,7 +125,10 @@ fn set_up_unit(name: Str) -> Customer {
   for kind in ["free", "held"] {
     inmate = book_in(clerk, "{name}-{kind}", unit: name, days: 1)
     _ = clerk.post("{inmate}/credits", `{"days":1,"reason":"work"}`)
-    _ = clerk.post("{inmate}/victims", `{"name":"V","email":"` + "{name}@example.org" + `"}`)
+    _ = clerk.post(
+      "{inmate}/victims",
+      `{"name":"Vi the victim","email":"` + "{name}@example.org" + `"}`,
+    )
     if kind == "held" {
       _ = clerk.post("{inmate}/holds", `{"agency":"Pine","reason":"warrant"}`)
     }
@@ -135,15 +139,23 @@ fn set_up_unit(name: Str) -> Customer {
   _ = clerk.put("/views/{clerk.post("/views", sorted).int_at("id")}", sorted)
 
   wait(3s)
-  Customer { people: [clerk, viewer], refused: [(viewer, "POST PUT PATCH DELETE /inmates/*")] }
+  Customer {
+    people: [clerk, viewer],
+    staff: [admin()],
+    staff_only: ["/accounts/*"],
+    refused: [(viewer, "POST PUT PATCH DELETE /inmates/*")],
+    never_changes: [([clerk, viewer], "select account::text from account")],
+    never_sees: [
+      ([viewer], "select name, email from victim"),
+      ([viewer], "select body from notice"),
+    ],
+  }
 }
 
 // This finds each route by itself, including any that's added later.
-test "each route keeps units apart" {
+test "each route keeps units and roles apart" {
   set_time_limit(10m)
-  access_test.run(with_server, set_up_unit, [
-    :untested("/accounts/*"),  // Only admins can call these, as accounts.tests shows.
-
+  access_test.run(with_server, set_up_unit, read_rows: test_db.rows, except: [
     // Whoever saves a view may share its name and filter with every unit. views.tests shows that
     // the others stay private, and that a shared one lists only the reader's own units.
     :shared_reply("GET /views"),

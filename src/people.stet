@@ -30,14 +30,13 @@ pub Person is Json { writes_null = true }
 pub fn in_scope(scope: Scope) -> sql.Rows<Person> {
   today = office.today()
   active_holds = scope.holds().where("lifted_on is null")
-  active_victims = scope.victims().where("withdrawn_on is null")
   """
     select id, booking_number, name, unit, sentence_start, sentence_days, release_date,
       release_date - {today}::date as days_left, status, left_on,
       exists (select 1 from {active_holds} active where active.inmate_id = person.id) as is_held,
       (select string_agg(distinct agency, '; ' order by agency) from {active_holds} active
         where active.inmate_id = person.id) as held_for,
-      exists (select 1 from {active_victims} active where active.inmate_id = person.id)
+      exists (select 1 from {scope.notice_requests()} request where request.inmate_id = person.id)
         as notice_requested,
       coalesce(late_after < {today}::date, false) as notice_late
     from {scope.inmates()} person
