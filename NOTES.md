@@ -31,6 +31,6 @@
 - A new NOTICE_DAYS applies to everyone in custody when the server starts.
 - A view is private unless it's shared. Every staff member can read a shared view's name and filter, and its owner or an admin can change it.
 - Someone outside the caller's units gets 404. A clerk can only enter or move a person into their own units. Units' names are matched exactly.
-- Booking numbers are unique across all units, so a clerk can learn that one is in use.
+- Booking numbers are unique across all units, so a clerk can learn that one is in use. Ids count up across all units too, so their gaps show how many records other units have added.
 - The first admin's account can't be changed, and its token is always ADMIN_TOKEN.
 - A person can have 5,000 credits, 1,000 holds and 1,000 victims, and an account 500 views. A filter can have 8,000 bytes and 500 comparisons.

@@ -19,6 +19,7 @@ pub data Inmate is Row {
   id: Int,
   booking_number: Text,
   name: Text,
+  unit: Text,
   sentence_start: RecordDate,
   sentence_days: SentenceDays,
   release_date: Date,
@@ -83,13 +84,21 @@ fn Case.late_after(self) -> Date? {
   (try @release()).late_after(@victims.map(victim => victim.last_notice))
 }
 
-// Someone outside the scope gets 404, as if they didn't exist.
+// Someone outside the scope gets 404, as if they didn't exist, since the SQL leaves them out.
+fn visible(scope: Scope, id: Int, take found: Inmate?) -> Inmate {
+  claim if succeeds { result.id == id and scope.has(result.unit) }
+
+  inmate = error.found(found)
+  if inmate.id != id or not scope.has(inmate.unit) { panic("found the wrong person") }
+  inmate
+}
+
 fn lock(edit tx: Tx, scope: Scope, id: Int) -> Inmate {
-  error.found(tx.find_for_update<Inmate>(scope.inmates(), id))
+  visible(scope, id, tx.find_for_update<Inmate>(scope.inmates(), id))
 }
 
 pub fn require_visible(edit tx: Tx, scope: Scope, id: Int) {
-  _ = error.found(tx.find<Inmate>(scope.inmates(), id))
+  _ = visible(scope, id, tx.find<Inmate>(scope.inmates(), id))
 }
 
 // Makes a change to a case, even a closed one, and brings the rest of it up to date. A rule in

@@ -21,9 +21,9 @@ const max_per_inmate = 5_000
 data NewCredit is Json { days: CreditDays, reason: Line, effective_on: RecordDate? = none }
 
 fn add_credit(clerk: Clerk, edit tx: Tx, id: Int, new: NewCredit) -> Created<Added> {
-  credits = clerk.scope().credits_of(id)
   effective_on: Date = new.effective_on else office.today()
   cases.change(edit tx, clerk.scope(), id, same => {
+    credits = clerk.scope().credits_of(id)
     api.require_room(same.one<Int>("select count(*) from {credits}"), max_per_inmate)
     api.created(same.execute_one<Added>("""
       insert into {credits} (days, reason, effective_on, entered_by)

@@ -22,8 +22,8 @@ const max_per_inmate = 1_000
 data NewHold is Json { agency: Line, reason: Line }
 
 fn place_hold(clerk: Clerk, edit tx: Tx, id: Int, new: NewHold) -> Created<Added> {
-  holds = clerk.scope().holds_of(id)
   cases.change(edit tx, clerk.scope(), id, same => {
+    holds = clerk.scope().holds_of(id)
     api.require_room(same.one<Int>("select count(*) from {holds}"), max_per_inmate)
     api.created(same.execute_one<Added>("""
       insert into {holds} (agency, reason, placed_on, placed_by)
@@ -50,8 +50,8 @@ fn list_holds(viewer: Viewer, edit tx: Tx, id: Int, paging: Paging) -> Page<List
 }
 
 fn lift_hold(clerk: Clerk, edit tx: Tx, id: Int, hold_id: Int) {
-  holds = clerk.scope().holds_of(id)
   cases.change(edit tx, clerk.scope(), id, same => {
+    holds = clerk.scope().holds_of(id)
     hold = error.found(same.find<ListedHold>(holds, hold_id))
     if hold.lifted_on is not none {
       fail error.conflict("That hold has been lifted already.", code: "already_lifted")

@@ -44,7 +44,11 @@ fn add_inmate(clerk: Clerk, edit tx: Tx, new: Details) -> Created<Added> {
 }
 
 fn show_inmate(viewer: Viewer, edit tx: Tx, id: Int) -> Person {
-  error.found(tx.find<Person>(people.in_scope(viewer.scope()), id))
+  claim if succeeds { viewer.account.sees(result.unit) }
+
+  person = error.found(tx.find<Person>(people.in_scope(viewer.scope()), id))
+  if not viewer.scope().has(person.unit) { panic("found someone from another unit") }
+  person
 }
 
 data Editable is Row { id: Int, details: Details }

@@ -15,6 +15,7 @@ fn case_on(today: Str) -> Case {
     id: 1,
     booking_number: "B-1",
     name: "Lee",
+    unit: "C",
     sentence_start: sentence.starts_on,
     sentence_days: sentence.days,
     release_date: date("2027-04-30"),

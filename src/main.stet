@@ -44,6 +44,17 @@ claim before cases.lock(_, scope, _) { scope.role != :viewer }
 claim before access.Scope.victims_of(scope, _) { scope.role != :viewer }
 claim before access.Scope.notices(scope) { scope.role != :viewer }
 
+// One person's credits, holds, victims and notices are only reached once that person has been found
+// in the same scope.
+spec fn was_found(scope: access.Scope, id: Int) -> Bool {
+  cases.visible(scope: scope, id: id) returned _
+}
+
+claim before access.Scope.credits_of(scope, id) { was_found(scope, id) }
+claim before access.Scope.holds_of(scope, id) { was_found(scope, id) }
+claim before access.Scope.victims_of(scope, id) { was_found(scope, id) }
+claim before access.Scope.notices_of(scope, id) { was_found(scope, id) }
+
 fn add_routes(edit router: http.Router<Text>) {
   accounts.add_routes(edit router)
   inmates.add_routes(edit router)

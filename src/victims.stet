@@ -26,8 +26,8 @@ type Email = Text where smtp.Address.parse(it) is not none, "must be an email ad
 data NewVictim is Json { name: Line, email: Email }
 
 fn register_victim(clerk: Clerk, edit tx: Tx, id: Int, new: NewVictim) -> Created<Added> {
-  victims = clerk.scope().victims_of(id)
   cases.change(edit tx, clerk.scope(), id, same => {
+    victims = clerk.scope().victims_of(id)
     api.require_room(same.one<Int>("select count(*) from {victims}"), max_per_inmate)
     twin = same.one<Int>("""
       select id from {victims} where lower(email) = lower({new.email}) and withdrawn_on is null
