@@ -76,6 +76,27 @@ fn Search.query(self, scope: Scope, listing: Listing) -> Query {
 // Fails with a 400 that says what's wrong, if the search can't be run.
 pub fn Search.validate(self, scope: Scope) { _ = @query(scope, :roster) }
 
+// Returns which of these people have an active hold. This must share no SQL with people.in_scope,
+// whose `is_held` it's there to check.
+fn held_among(edit tx: Tx, scope: Scope, people: [Person]) -> List<Int> {
+  ids = people.map(person => person.id)
+  tx.all<Int>("""
+    select inmate_id from {scope.holds()} where inmate_id = any({ids})
+    group by inmate_id having count(lifted_on) < count(*)
+    """)
+}
+
+fn Listing.may_show(self, person: Person, scope: Scope, held_ids: [Int]) -> Bool {
+  is_held = held_ids.has(person.id)
+  fits_list = match self {
+    :releases => person.status == :in_custody and not is_held
+    :transfers => person.status == :in_custody and is_held
+    :roster => true
+  }
+
+  fits_list and scope.has(person.unit) and person.is_held == is_held
+}
+
 pub fn page(
   edit tx: Tx,
   scope: Scope,
@@ -88,15 +109,26 @@ pub fn page(
   }
 
   claim if succeeds and listing == :releases {
-    every person in result.items { not person.is_held }
+    every person in result.items { person.status == :in_custody and not person.is_held }
+  }
+
+  claim if succeeds and listing == :transfers {
+    every person in result.items { person.status == :in_custody and person.is_held }
+  }
+
+  claim if succeeds {
+    any held_among(_, _, asked) returned held_ids {
+      asked == result.items
+        and every person in result.items { person.is_held == held_ids.has(person.id) }
+    }
   }
 
   found = search.query(scope, listing).page_in<Person>(edit tx, paging.page())
 
   // The SQL is made from staff's own text, so its rows are checked before anyone sees them.
-  if found.items.any(person => not scope.has(person.unit)) { panic("listed another unit") }
-  if listing == :releases and found.items.any(person => person.is_held) {
-    panic("listed a held person for release")
+  held_ids = held_among(edit tx, scope, found.items)
+  if not found.items.all(person => listing.may_show(person, scope, held_ids)) {
+    panic("listed someone who doesn't belong there")
   }
 
   found

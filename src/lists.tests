@@ -95,3 +95,14 @@ test "no filter lists a held person for release, or anyone from another unit" {
     expect names(add_staff("bo", "viewer", []), "/inmates") == ""
   })
 }
+
+test "a person with lifted holds is a transfer as long as any other is active" {
+  with_server(() => {
+    lee = book_in(admin(), "Lee")
+    (first, second, third) = (put_on_hold(lee), put_on_hold(lee), put_on_hold(lee))
+    for hold in [first, third] { lift(hold) }
+    expect names(admin(), "/releases") == "" and names(admin(), "/transfers") == "Lee"
+    lift(second)
+    expect names(admin(), "/releases") == "Lee" and names(admin(), "/transfers") == ""
+  })
+}

@@ -21,6 +21,7 @@ import ./mailing
 import ./morning
 import ./notices
 import ./office
+import ./people
 import ./victims
 import ./views
 
@@ -54,6 +55,9 @@ claim before access.Scope.credits_of(scope, id) { was_found(scope, id) }
 claim before access.Scope.holds_of(scope, id) { was_found(scope, id) }
 claim before access.Scope.victims_of(scope, id) { was_found(scope, id) }
 claim before access.Scope.notices_of(scope, id) { was_found(scope, id) }
+
+// No route has people's rows without the checks that the first two make. The third runs no query.
+claim never uses people.in_scope except [lists.page, inmates.show_inmate, lists.Search.validate]
 
 fn add_routes(edit router: http.Router<Text>) {
   accounts.add_routes(edit router)
