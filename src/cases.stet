@@ -4,6 +4,7 @@ import error
 import json { Json }
 import sql { Row }
 import time { Date }
+import zone { Zone }
 import server/db { Tx }
 import ./access { Scope }
 import ./custody { Custody, Hold }
@@ -61,13 +62,35 @@ pub fn Case.mail_day(self, victim: Victim) -> Date? {
   (try @release()).mail_day(victim.last_notice, @today)
 }
 
-// Returns who is to be mailed next, and when. A victim whose mail has failed waits behind the rest.
-pub fn Case.next_mail(self) -> (Victim, Moment)? {
-  owed = @victims.filter_map(victim => {
-    earliest = office.start_of(try @mail_day(victim))
-    some((copy victim, max(earliest, victim.retry_at else earliest)))
-  })
+// Returns when the victim may next be mailed, where `local` is the office's zone.
+pub fn Case.mail_time(self, victim: Victim, local: Zone) -> Moment? {
+  claim (result is none) == (@mail_day(victim) is none)
 
+  // Only a failed attempt puts a mail off past the start of its day, and only until the retry.
+  claim if result is some(at) and @mail_day(victim) is some(day) {
+    at >= local.start_of_day(day) and (at == local.start_of_day(day) or victim.retry_at == some(at))
+  }
+
+  claim if result is some(at) and victim.retry_at is some(retry_at) { at >= retry_at }
+
+  earliest = local.start_of_day(try @mail_day(victim))
+  max(earliest, victim.retry_at else earliest)
+}
+
+// Returns who is to be mailed next, and when.
+pub fn Case.next_mail(self, local: Zone) -> (Victim, Moment)? {
+  claim (result is none) == every victim in @victims { @mail_day(victim) is none }
+  claim if result is some((chosen, at)) {
+    @victims.has(chosen) and @mail_time(chosen, local) == some(at)
+  }
+
+  // Nobody who is owed a mail is passed over for someone whose time is later. So a victim whose
+  // mail has failed waits behind everyone who was due by then.
+  claim every victim in @victims {
+    if @mail_time(victim, local) is some(own) { result is some((_, at)) and at <= own }
+  }
+
+  owed = @victims.filter_map(victim => some((copy victim, try @mail_time(victim, local))))
   owed.min_by(((_, at)) => at)
 }
 
@@ -219,7 +242,7 @@ pub fn recompute(edit tx: Tx, scope: Scope, id: Int) -> Case {
   }
 
   // A victim who wasn't reached before a release is still told of it.
-  mail_due_at = case.next_mail().map(((_, at)) => at)
+  mail_due_at = case.next_mail(office.current().local).map(((_, at)) => at)
   tx.must_change("update {scope.inmates()} set mail_due_at = {mail_due_at} where id = {id}")
   case
 }

@@ -1,6 +1,6 @@
 // What a notice says.
 import time { Date }
-import zone
+import zone { Zone }
 import ./cases { Case, Victim }
 
 pub const subject: Str = "Notice of release from custody"
@@ -12,7 +12,10 @@ pub fn owed_to(case: Case, victim: Victim) -> Letter? {
   claim (result is not none)
     == (case.mail_day(victim) is some(day) and day.day_number() <= case.today.day_number())
   claim if result is some(letter) {
-    letter.email == victim.email and letter.release_date == case.inmate.release_date
+    letter.inmate_id == case.inmate.id
+      and letter.victim_id == victim.id
+      and letter.email == victim.email
+      and letter.release_date == case.inmate.release_date
   }
 
   // Nobody is told of the release of a person whom an agency wants.
@@ -28,6 +31,36 @@ pub fn owed_to(case: Case, victim: Victim) -> Letter? {
     release_date: case.inmate.release_date,
     text: text_for(case, victim),
   }
+}
+
+spec fn has_come(day: Date, case: Case) -> Bool { day.day_number() <= case.today.day_number() }
+
+spec fn may_try(victim: Victim, now: Moment) -> Bool {
+  if victim.retry_at is some(retry_at) { retry_at <= now } else { true }
+}
+
+// Returns the letter to send now, if any.
+pub fn next_due(case: Case, local: Zone, now: Moment) -> Letter? {
+  claim if result is some(letter) {
+    any victim in case.victims {
+      may_try(victim, now) and owed_to(case, victim) == some(letter)
+    }
+  }
+
+  // As long as the calendar agrees with the clock, the mailer never rests while a victim is
+  // waiting.
+  claim if every victim in case.victims {
+    if case.mail_day(victim) is some(day) {
+      (local.start_of_day(day) <= now) == has_come(day, case)
+    }
+  } {
+    (result is not none) == any victim in case.victims {
+      may_try(victim, now) and case.mail_day(victim) is some(day) and has_come(day, case)
+    }
+  }
+
+  (victim, at) = try case.next_mail(local)
+  if at > now { none } else { owed_to(case, victim) }
 }
 
 fn text_for(case: Case, victim: Victim) -> Text {

@@ -1,3 +1,4 @@
+import tzdata
 import ./cases { Inmate }
 import ./custody { Custody, Hold }
 import ./sentences { Sentence }
@@ -53,4 +54,17 @@ test "no letter is owed while any hold is active" {
   var case = case_on("2027-04-01")
   case.custody.holds = [Hold { lifted_on: date("2027-03-05") }, Hold { lifted_on: none }]
   expect owed_to(case, vi()) is none
+}
+
+// The claim on next_due supposes this. Havana and Santiago change their clocks at midnight.
+test "a day has begun exactly when the office's calendar has reached it" {
+  name = each("America/Chicago", "America/Havana", "America/Santiago", "Pacific/Guam")
+  local = tzdata.load(name) else panic("no zone")
+  for hours in 0..365 * 24 {
+    on_the_hour = date("2027-01-01").start_of_day() + 1h * hours
+    for now in [on_the_hour - 1ms, on_the_hour] {
+      today = local.to_local(now).date
+      expect local.start_of_day(today) <= now < local.start_of_day(sentences.days_after(today, 1))
+    }
+  }
 }

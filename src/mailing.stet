@@ -33,6 +33,9 @@ pub table Failure | retry_after: Duration {
   refused         | 24h
 }
 
+// A failure sends its victim to the back of the line.
+claim every failure: Failure { failure.retry_after > 0s }
+
 pub Failure is Json
 pub Failure is Row
 
@@ -57,8 +60,7 @@ pub fn Mailer.run(self) {
 
 fn next_letter(edit tx: Tx, due: DueInmate, _was_cut_short: Bool) -> Letter? {
   case = cases.recompute(edit tx, access.scope_for_jobs(), due.id)
-  (victim, at) = try case.next_mail()
-  if at > Clock.now() { none } else { letters.owed_to(case, victim) }
+  letters.next_due(case, office.current().local, Clock.now())
 }
 
 fn Mailer.send(self, letter: Letter) -> Outcome {

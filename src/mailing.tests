@@ -115,6 +115,17 @@ test "an address that the relay refuses is shown to clerks, and tried again the 
   })
 }
 
+test "the earliest and the latest sentence that can be entered don't hold up the mail" {
+  with_server(() => {
+    (since, lee, kim) = (checkpoint(), book_in(admin(), "Lee"), book_in(admin(), "Kim"))
+    _ = admin().patch(lee, `{"sentence_start":"2999-12-31","sentence_days":365000}`)
+    _ = admin().patch(kim, `{"sentence_start":"1900-01-01","sentence_days":1}`)
+    _ = (add_victim(lee, "vi"), add_victim(kim, "wu"))
+    wait_for_mail(since, "wu", "January 2, 1900")
+    expect mails(since, "vi").is_empty() and not is_late(lee) and is_late(kim)
+  })
+}
+
 test "a mail that the relay never confirmed is logged, but doesn't count as notice" {
   with_server(() => {
     lee = book_in(admin(), "Lee", days: 30)

@@ -14,13 +14,11 @@ pub fn from_settings() -> Office {
   Office { local, notice_days: settings.int("NOTICE_DAYS", 1, 365) else 30 }
 }
 
-fn current() -> Frozen<Office> { settings.Given<Office>.get() }
+pub fn current() -> Frozen<Office> { settings.Given<Office>.get() }
 
 pub fn notice_days() -> NoticeDays { current().notice_days }
 
 pub fn date_of(moment: Moment) -> Date { current().local.to_local(moment).date }
-
-pub fn start_of(date: Date) -> Moment { current().local.start_of_day(date) }
 
 pub fn today() -> Date { date_of(Clock.now()) }
 
