@@ -58,9 +58,24 @@ pub fn Mailer.run(self) {
   )
 }
 
-fn next_letter(edit tx: Tx, due: DueInmate, _was_cut_short: Bool) -> Letter? {
+fn next_letter(edit tx: Tx, due: DueInmate, was_cut_short: Bool) -> Letter? {
+  if was_cut_short { end_turn(edit tx, due.id) }
   case = cases.recompute(edit tx, access.scope_for_jobs(), due.id)
   letters.next_due(case, office.current().local, Clock.now())
+}
+
+// An attempt that was never saved leaves its victim first in line, where they could hold up the
+// rest for ever. This keeps them due, but behind everyone else who is.
+fn end_turn(edit tx: Tx, id: Int) {
+  scope = access.scope_for_jobs()
+  cases.amend(edit tx, scope, id, (same, inmate) => {
+    (case, now) = (cases.current(edit same, scope, inmate), Clock.now())
+    if letters.next_due(case, office.current().local, now) is some(letter) {
+      same.must_change("""
+        update {scope.victims_of(id)} set retry_at = {now} where id = {letter.victim_id}
+        """)
+    }
+  })
 }
 
 fn Mailer.send(self, letter: Letter) -> Outcome {

@@ -3,8 +3,8 @@ import tasks
 import tzdata
 import server/db { Db }
 import server/scenarios {
-  kill, mail_relay_address, start, becomes_true, checkpoint, consistently, day, move_clock,
-  set_peer, wait,
+  PeerResponse, kill, mail_relay_address, start, becomes_true, checkpoint, consistently, day,
+  move_clock, set_peer, wait,
 }
 import server/test_db
 import ./helpers {
@@ -112,6 +112,45 @@ test "an address that the relay refuses is shown to clerks, and tried again the 
     expect mails(since, "vi").is_empty()
     move_clock(day)
     wait_for_mail(since, "vi", "April 3")
+  })
+}
+
+test "however the relay fails, every victim gets a turn, and is told once it's mended" {
+  trouble: PeerResponse = each(:down, :drop, :stall, :status(451), :status(550))
+  with_server(() => {
+    (since, lee) = (checkpoint(), book_in(admin(), "Lee", days: 35))
+    victims: [Str] = ["vi", "wu", "xi"]
+    set_peer("smtp", trouble)
+    for name in victims { _ = add_victim(lee, name) }
+
+    // These jumps outlast the job's lease, so a stalled attempt is cut short, and never saved.
+    for _ in victims { wait(11m, jumps: 10) }
+    never_tried = test_db.rows("""
+      select name from victim
+      where mail_failure is null and not exists (select 1 from notice where victim_id = victim.id)
+      """)
+    expect never_tried.is_empty()
+
+    set_peer("smtp", :ok)
+    move_clock(day)
+    expect becomes_true(
+      15m,
+      () => test_db.rows("select 1 from notice where sent_at is not null").size == 3,
+    )
+    expect victims.all(name => not mails(since, name).is_empty())
+  })
+}
+
+test "a victim whose mail is cut short by a crash waits behind the others" {
+  with_server(() => {
+    (since, lee) = (checkpoint(), book_in(admin(), "Lee", days: 35))
+    set_peer("smtp", :stall)
+    for name in ["vi", "wu"] { _ = add_victim(lee, name) }
+    wait_for_mail(since, "vi", "April 5")
+    kill()
+    start([])
+    wait_for_mail(since, "wu", "April 5")
+    expect mails(since, "vi").size == 1
   })
 }
 
