@@ -1,119 +1,330 @@
 // Tests of the whole service, against rules that are written here from the spec's words.
+import json
 import time { Date }
 import zone
 import server/access_test { Customer }
-import server/scenarios { Checkpoint, checkpoint, day, move_clock, set_peer, wait }
-import server/test_db
-import ./helpers {
-  add_staff, add_victim, admin, book_in, give_credit, is_late, lift, mails, names, put_on_hold,
-  save_view, with_server,
+import server/scenarios {
+  Checkpoint, TestClient, checkpoint, day, kill, move_clock, set_peer, start, wait,
 }
+import server/test_db
+import ./helpers { add_staff, admin, book_in, mails, names, save_view, with_server }
 
 with scenarios
 
 type Credit = Int where -20 <= it <= 20
 type Days = Int where 1 <= it <= 20
-type Step = credit(Credit) | hold | lift | register | pass(Days) | toggle_relay | release
+type Length = Int where 1 <= it <= 70
 
-// A victim, with how many mails they've had, and the day on which the last one came.
-data Told { name: Text, count: Int = 0, on_day: Int = 0 }
+type Step =
+  | credit(Credit)
+  | credit_ahead(Credit, Days)
+  | correct_sentence(Length)
+  | hold
+  | lift
+  | register
+  | withdraw
+  | change_unit
+  | pass(Days)
+  | serve_out
+  | toggle_relay
+  | restart
+  | release
+  | transfer
 
-// What someone outside the server knows of Lee's 45-day sentence. Days count from 1 March.
+// A victim's latest mail came `on_day`, and was about a release on `release_day`.
+data Told { release_day: Int, on_day: Int }
+
+data Registered {
+  name: Text,
+  path: Text,
+  mail_count: Int = 0,
+  told: Told? = none,
+  has_withdrawn: Bool = false,
+}
+
+// What's fixed when Lee leaves.
+data Ending { status: Text, on_day: Int, release_day: Int, is_late: Bool }
+
+// What someone outside the server knows of Lee's case. Days count from 1 March.
 data Story {
   since: Checkpoint,
   lee: Text,
+  view: Text,
+  clerk: TestClient,     // of Lee's unit
+  outsider: TestClient,  // the other unit's clerk
+  is_in_c: Bool = true,
   today: Int = 0,
-  credit: Int = 0,
+  length: Int = 45,
+  credits: List<(Int, Int)> = [],  // Each is a number of days, and the day that it counts from.
   holds: List<Text> = [],
   last_lifted: Int = 0,
-  victims: List<Told> = [],
+  victims: List<Registered> = [],
   is_relay_down: Bool = false,
-  is_released: Bool = false,
+  ending: Ending? = none,
 }
-
-fn Story.release_day(self) -> Int { max(45 - @credit.clamp(0, 45), @last_lifted) }
 
 fn date_of(day_count: Int) -> Date {
   Date { year: 2027, month: 3, day: 1 }.plus_days(day_count) else panic("off the calendar")
 }
 
+fn Story.is_held(self) -> Bool { not @holds.is_empty() }
+
+fn Story.release_day(self) -> Int {
+  if @ending is some(ending) { return ending.release_day }
+  earned = @credits.sum(((days, from_day)) => if from_day <= @today { days } else { 0 })
+  max(@length - earned.clamp(0, @length), @last_lifted)
+}
+
+fn Story.is_late(self) -> Bool {
+  if @ending is some(ending) { return ending.is_late }
+  deadline = @release_day() - 30
+  are_all_told = @victims.all(victim => {
+    victim.has_withdrawn
+      or (victim.told is some(told)
+        and told.release_day == @release_day()
+        and told.on_day <= deadline)
+  })
+
+  not @is_held() and @today > deadline and not are_all_told
+}
+
+fn Story.is_owed_mail(self, victim: Registered) -> Bool {
+  if @is_held() or victim.has_withdrawn { return false }
+  told = victim.told else return @today >= @release_day() - 37
+  told.release_day != @release_day()
+}
+
+// Sends a change, which only Lee's own clerk can make, and only until Lee leaves. If it was made,
+// this returns the path of what it added, if anything.
+fn Story.send(self, method: Str, path: Str, body: Str = "") -> Text? {
+  expect @outsider.call(method, path, body).status() == 404
+  reply = @clerk.call(method, path, body)
+  if @ending is not none {
+    expect reply.text_at("code") == "already_left"
+    return none
+  }
+
+  if reply.status() == 204 { "" } else { "{path}/{reply.int_at("id")}" }
+}
+
+fn Story.add_credit(edit self, days: Int, days_ahead: Int) {
+  var body = json.object().put("days", days).put("reason", "work")
+  if days_ahead > 0 {
+    body = body.put("effective_on", "{date_of(@today + days_ahead)}")
+  }
+
+  if @send("POST", "{@lee}/credits", body.finish()) is not none {
+    @credits.push((days, @today + days_ahead))
+  }
+}
+
+fn Story.pass(edit self, days: Int) {
+  move_clock(day * days)
+  @today += days
+}
+
+fn Story.send_out(edit self, how: Str, status: Str) {
+  expect @outsider.post("{@lee}/{how}", "").status() == 404
+  may_leave = @ending is none and @today >= @release_day() and @is_held() == (how == "transfer")
+  expect @clerk.post("{@lee}/{how}", "").status() == if may_leave { 204 } else { 409 }
+  if may_leave {
+    @ending = Ending { status, on_day: @today, release_day: @release_day(), is_late: @is_late() }
+  }
+}
+
 fn Story.play(edit self, step: Step) {
   match step {
-    :credit(days) => {
-      give_credit(@lee, days)
-      @credit += days
+    :credit(days) => @add_credit(days, 0)
+    :credit_ahead(days, days_ahead) => @add_credit(days, days_ahead)
+    :correct_sentence(length) => {
+      body = json.object().put("sentence_days", length).finish()
+      if @send("PATCH", @lee, body) is not none { @length = length }
     }
-    :hold => @holds.push(put_on_hold(@lee))
-    :lift => if @holds.pop() is some(hold) {
-      lift(hold)
+    :hold => if @send("POST", "{@lee}/holds", `{"agency":"Pine","reason":"warrant"}`)
+        is some(hold) {
+      @holds.push(hold)
+    }
+    :lift => if @holds.last() is some(hold) and @send("POST", "{hold}/lift") is not none {
+      _ = @holds.pop()
       @last_lifted = @today
     }
     :register => {
       name = "victim{@victims.size}"
-      _ = add_victim(@lee, name)
-      @victims.push(Told { name })
+      body = json.object().put("name", name).put("email", "{name}@example.org").finish()
+      if @send("POST", "{@lee}/victims", body) is some(path) {
+        @victims.push(Registered { name, path })
+      }
     }
-    :pass(days) => {
-      move_clock(day * days)
-      @today += days
+    :withdraw => if @victims.find_where(victim => not victim.has_withdrawn) is some(first) {
+      expect @outsider.post("{@victims[first].path}/withdraw", "").status() == 404
+      expect @clerk.post("{@victims[first].path}/withdraw", "").status() == 204
+      @victims[first].has_withdrawn = true
     }
+    :change_unit => {
+      status = admin().patch(@lee, if @is_in_c { `{"unit":"D"}` } else { `{"unit":"C"}` }).status()
+      expect status == if @ending is none { 204 } else { 409 }
+      if @ending is none {
+        @is_in_c = not @is_in_c
+        swap(edit @clerk, edit @outsider)
+      }
+    }
+    :pass(days) => @pass(days)
+    :serve_out => @pass(max(@release_day() - @today, 0))
     :toggle_relay => {
       @is_relay_down = not @is_relay_down
-      set_peer("smtp", if @is_relay_down { :down } else { :ok })
+      set_peer("smtp", if @is_relay_down { :down } else { :ok }, optional: true)
       move_clock(5m)  // A mail that failed is due again by now.
     }
-    :release => {
-      @is_released = admin().post("{@lee}/release", "").status() == 204
-      expect @is_released == (@holds.is_empty() and @today >= @release_day())
+    :restart => {
+      kill()
+      start([])
     }
+    :release => @send_out("release", "released")
+    :transfer => @send_out("transfer", "transferred")
   }
 
-  wait(4s)
+  wait(3s + 600ms * @victims.size)
 }
 
-fn Story.read_mail(edit self) {
-  for edit victim in @victims {
-    count = mails(@since, victim.name).size
-    if count > victim.count {
-      expect @holds.is_empty()
-      victim.count = count
-      victim.on_day = @today
+// Each victim who was owed a mail has had just one, with the right day, and nobody else has had
+// any.
+fn Story.check_mail(edit self) {
+  named_day = @ending.map(ending => ending.on_day) else @release_day()
+  words = zone.format("%B %-d, %Y", date_of(named_day).start_of_day())
+  for at in 0..@victims.size {
+    received = mails(@since, @victims[at].name)
+    if @is_owed_mail(@victims[at]) and not @is_relay_down {
+      expect received.last() is some(text) and text.contains(words)
+      @victims[at].mail_count += 1
+      @victims[at].told = Told { release_day: @release_day(), on_day: @today }
     }
+
+    expect received.size == @victims[at].mail_count
   }
+
+  expect @clerk.get("/notices").int_at("items.size") == @victims.sum(victim => victim.mail_count)
 }
 
-fn Story.knows_date(self, victim: Told) -> Bool {
-  words = zone.format("%B %-d, %Y", date_of(@release_day()).start_of_day())
-  mails(@since, victim.name).last() is some(text) and text.contains(words)
-}
+fn Story.check_record(self) {
+  shown = @clerk.get(@lee)
+  expect shown.text_at("release_date") == "{date_of(@release_day())}"
+  expect shown.text_at("status") == (@ending.map(ending => copy ending.status) else "in_custody")
+  expect shown.json_at("notice_late") == "{@is_late()}"
+  expect shown.json_at("notice_requested") == "{@victims.any(victim => not victim.has_withdrawn)}"
 
-fn Story.check_rules(self) {
-  is_held = not @holds.is_empty()
-  expect admin().get(@lee).text_at("release_date") == "{date_of(@release_day())}"
-  expect (names(admin(), "/releases") == "Lee") == (not is_held and not @is_released)
-  expect (names(admin(), "/transfers") == "Lee") == is_held
-  expect admin().get("/notices").int_at("items.size") == @victims.sum(victim => victim.count)
-
-  deadline = @release_day() - 30
-  are_all_told = @victims.all(victim => @knows_date(victim) and victim.on_day <= deadline)
-  expect is_late(@lee) == (not is_held and @today > deadline and not are_all_told)
-  if not is_held and not @is_relay_down and not @is_released and @today >= deadline {
-    expect @victims.all(victim => @knows_date(victim))
+  for (list, is_on_it) in [("releases", not @is_held()), ("transfers", @is_held())] {
+    expect names(@clerk, "{@view}/{list}") == if is_on_it and @ending is none { "Lee" } else { "" }
+    expect names(@outsider, "{@view}/{list}") == ""
   }
+
+  expect @outsider.get("/notices").int_at("items.size") == 0
 }
 
-test "in any story, the lists, the mails and the late flag follow the rules" (steps: [Step; 10]) {
-  set_time_limit(10m)
+// Lee begins in unit C, with 45 days to serve and one victim. Returns how the story ended.
+fn tell(steps: [Step]) -> Ending? {
+  var ending: Ending? = none
   with_server(() => {
-    var story = Story { since: checkpoint(), lee: book_in(admin(), "Lee", days: 45) }
+    move_clock(9h)  // to noon, so that each day has had its recomputation
+    var story = Story {
+      since: checkpoint(),
+      lee: book_in(admin(), "Lee", days: 45),
+      view: save_view(admin(), "Everyone", "", is_shared: true),
+      clerk: add_staff("ann", "clerk", ["C"]),
+      outsider: add_staff("bo", "clerk", ["D"]),
+    }
+
     story.play(:register)
     for step in steps {
       story.play(step)
-      story.read_mail()
-      story.check_rules()
-      if story.is_released { break }
+      story.check_mail()
+      story.check_record()
     }
+
+    ending = story.ending
   })
+
+  ending
+}
+
+test "in any story, the lists, the mails and the late flag follow the rules" (steps: [Step; 12]) {
+  set_time_limit(10m)
+  _ = tell(steps)
+}
+
+// Few generated stories get as far as these.
+
+test "a story that ends in a transfer" {
+  ending = tell([
+    :pass(10),
+    :hold,
+    :change_unit,
+    :credit_ahead(5, 3),
+    :transfer,
+    :pass(3),
+    :serve_out,
+    :release,
+    :transfer,
+    :lift,
+    :change_unit,
+    :restart,
+    :withdraw,
+  ])
+  expect ending == Ending { status: "transferred", on_day: 40, release_day: 40, is_late: false }
+}
+
+test "a story in which a credit that's dated ahead makes the notice late" {
+  ending = tell([
+    :credit_ahead(20, 12),
+    :pass(8),
+    :register,
+    :pass(4),
+    :credit_ahead(-20, 20),
+    :serve_out,
+    :transfer,
+    :release,
+    :withdraw,
+    :withdraw,
+    :pass(20),
+    :credit(1),
+  ])
+  expect ending == Ending { status: "released", on_day: 25, release_day: 25, is_late: true }
+}
+
+test "a story in which a correction and a withdrawal each clear the flag" {
+  ending = tell([
+    :toggle_relay,
+    :pass(16),
+    :correct_sentence(60),
+    :toggle_relay,
+    :pass(14),
+    :change_unit,
+    :withdraw,
+    :register,
+    :pass(1),
+    :register,
+    :withdraw,
+    :withdraw,
+    :serve_out,
+    :release,
+  ])
+  expect ending == Ending { status: "released", on_day: 60, release_day: 60, is_late: false }
+}
+
+test "a story in which the victim is only reached after a hold and the release" {
+  ending = tell([
+    :pass(8),
+    :hold,
+    :serve_out,
+    :pass(2),
+    :toggle_relay,
+    :lift,
+    :pass(1),
+    :release,
+    :register,
+    :restart,
+    :toggle_relay,
+  ])
+  expect ending == Ending { status: "released", on_day: 48, release_day: 47, is_late: true }
 }
 
 // A unit, with its own staff and a record of every kind.
