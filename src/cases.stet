@@ -233,17 +233,20 @@ pub fn current(edit tx: Tx, scope: Scope, inmate: Inmate) -> Case {
 pub fn recompute(edit tx: Tx, scope: Scope, id: Int) -> Case {
   inmate = lock(edit tx, scope, id)
   case = current(edit tx, scope, inmate)
+
+  // A victim who wasn't reached before a release is still told of it.
+  mail_due_at = case.next_mail(office.current().local).map(((_, at)) => at)
   if inmate.status == :in_custody {
     tx.must_change("""
       update {scope.inmates()}
       set release_date = {case.inmate.release_date}, notice_days = {case.notice_days},
-        late_after = {case.late_after()}, recompute_at = {office.next_morning()}
+        late_after = {case.late_after()}, recompute_at = {office.next_morning()},
+        mail_due_at = {mail_due_at}
       where id = {id}
       """)
+  } else {
+    tx.must_change("update {scope.inmates()} set mail_due_at = {mail_due_at} where id = {id}")
   }
 
-  // A victim who wasn't reached before a release is still told of it.
-  mail_due_at = case.next_mail(office.current().local).map(((_, at)) => at)
-  tx.must_change("update {scope.inmates()} set mail_due_at = {mail_due_at} where id = {id}")
   case
 }
