@@ -169,6 +169,8 @@ pub Migrations is db.Schema {
       "index_by_status",
       "create index inmate_by_status on inmate (status, release_date, id)",
     ),
+
+    // The build before these four rules keeps them too, so it's safe to go back to.
     db_rules.always(
       "no_transfer_without_hold",
       "inmate",
@@ -176,7 +178,7 @@ pub Migrations is db.Schema {
         status <> 'transferred'
           or exists (select 1 from hold where inmate_id = inmate.id and lifted_on is null)
         """,
-    ),
+    ).ignorable(),
 
     // nobody_leaves_early trusts the stored release date. This goes by the sentence and the
     // credits.
@@ -188,7 +190,7 @@ pub Migrations is db.Schema {
           select least(greatest(coalesce(sum(days), 0), 0), inmate.sentence_days) from credit
           where inmate_id = inmate.id and effective_on <= inmate.left_on)
         """,
-    ),
+    ).ignorable(),
     db_rules.on_update(
       "closed_case_is_final",
       "inmate",
@@ -200,7 +202,7 @@ pub Migrations is db.Schema {
             (old.booking_number, old.name, old.unit, old.sentence_start, old.sentence_days,
               old.release_date, old.notice_days, old.late_after, old.status, old.left_on, old.left_by)
         """,
-    ),
+    ).ignorable(),
 
     // Staff are shown the stored `late_after`. This works it out again from the log, so a write
     // that leaves it stale isn't saved. A closed case keeps its flag, even if the victim then
@@ -223,6 +225,6 @@ pub Migrations is db.Schema {
           else late_after is null or status <> 'in_custody'
         end
         """,
-    ),
+    ).ignorable(),
   ]
 }
