@@ -10,11 +10,13 @@
 - **Can a release that was recorded by mistake be undone?** Not through the service. The person is entered again, under a new booking number.
 
 ## Rules that must always hold
-1. Nobody with an active outside hold is released, put on a release list or named in a release notice, whatever a saved view says. They are on the transfer list.
+1. Nobody with an active outside hold is released, put on a release list or named in a release notice, whatever a saved view says. They are on the transfer list, and nobody is transferred without such a hold.
 2. Every victim who asked for notice is told the release date at least the required number of days before it, or the release is flagged as late.
 3. No staff member sees or changes a person outside their own units, through a saved view or any other way.
 4. Nobody is released before their sentence, less their credits, has been served, and lost credits never make a sentence longer.
 5. Every notice that was sent is in the log, and stays there as it was sent.
+6. Every victim who is owed a mail gets a turn, however another's mail fails.
+7. Viewers change no record, and never learn who the victims are. Only admins manage accounts.
 
 ## Other rules
 - Every date is by the office's clock. A 30-day sentence that starts on 1 March ends on 31 March.

@@ -63,12 +63,27 @@ A filter or a sort order can name `id`, `booking_number`, `name`, `unit`, `sente
 ## How far it's checked
 **Proved,** for the facts of a case once they've been read from the database:
 - A sentence ends after its days, less the credits in effect. Credits never lengthen it, or end it before it began.
-- A release is allowed exactly when no hold is active and the release date has come, and that date is never before the sentence has been served.
+- The decision on a release allows it exactly when no hold is active and the release date has come, and that date is never before the sentence has been served. A transfer is decided alike, but needs an active hold.
 - No letter is written about a person with an active hold. Otherwise a victim who doesn't know the date is owed one no later than a week before the deadline, and at once if they were told a wrong date.
+- Of a person's victims, the one who has been due the longest is picked next, and only a wait for a retry puts a victim off. A letter is written whenever one of them is due, provided that the time zone's days begin when its calendar says so, which is tested.
 - The day after which a release counts as late is its deadline, unless the person is held, or every victim's last notice had the right date and was sent by then.
 
-**Checked on every call:** a list has nobody from outside the caller's units, and a release list has nobody who is held. The database itself refuses to release a held person, to record a departure before the release date, to log a new notice about a held person, and to delete or reword a logged notice.
+**Proved of every route and job,** including any that's added later. These proofs see which functions are called and with what, but not what their SQL does:
+- Every write is made inside a change that ends by recomputing a case, or in one of the few functions that src/main.stet lists, which are for accounts, views and scheduling. That the write is to that same case is only tested.
+- A viewer's request never changes a case, or gets the table of notices or a person's victims. That a viewer's query for `notice_requested` shows no more than that is only tested.
+- A caller's scope is exactly the units on their account, or every unit for an admin. One person's credits, holds and victims are only reached after the check below of that person's unit.
 
-**Only tested:** reading and saving those facts, comparing the deadline with today to show the flag, that a list leaves nobody out, units and roles on the other routes, the morning's recomputation, the letter's words, and sending and logging mail through outages and crashes. Mail has only been sent to a simulated relay, and `SMTP_LOGIN` is untested.
+**Checked on every call,** apart from the SQL that found the rows. A failed check gives 500:
+- Nobody who is listed, shown or changed is from outside the caller's units. Only an admin reaches the account routes.
+- Everyone on a release list or a transfer list is in custody. A second query of the holds confirms that nobody on a release list is held, and that everyone on a transfer list is. It shares no condition on holds with the list's own query, only the limit to the caller's units.
+
+**Checked by the database at every commit,** whoever makes it. It refuses:
+- a release under an active hold, a transfer without one, and a new notice about a held person
+- a departure before the stored release date, or before the sentence, less its credits, has been served
+- a stored late flag that disagrees with the victims, the holds and the log. It goes by the stored release date and days of notice
+- a change to the details, dates or flag of someone who has left
+- deleting or rewording a logged notice
+
+**Only tested:** signing in, reading a case's facts and saving its release date, comparing the stored deadline with today to show the flag, that valid requests are accepted and a list leaves nobody out, keeping the log of notices to the caller's units, who may see a view, that no count or refusal gives away another unit's people (apart from ids and booking numbers, as NOTES.md says), the morning's recomputation, the letter's words, and sending, logging and retrying mail through outages and crashes. Generated stories of one person's case compare the lists, the mails and the flag with a plain model. `SMTP_LOGIN` and TLS are tested against a small relay in test/relay.py, but mail has never gone to a real one.
 
 **Limits of mail.** Holds are checked for the last time just before the relay is given a mail's final line, so a hold that's placed in that instant can't stop it. A crash at that point can send a notice twice. "Sent" means that the relay accepted it, and later bounces aren't seen.
