@@ -69,9 +69,9 @@ A filter or a sort order can name `id`, `booking_number`, `name`, `unit`, `sente
 - The day after which a release counts as late is its deadline, unless the person is held, or every victim's last notice had the right date and was sent by then.
 
 **Proved of every route and job,** including any that's added later. These proofs see which functions are called and with what, but not what their SQL does:
-- Every write is made inside a change that ends by recomputing a case, or in one of the few functions that src/main.stet lists, which are for accounts, views and scheduling. That the write is to that same case is only tested.
-- A viewer's request never changes a case, or gets the table of notices or a person's victims. That a viewer's query for `notice_requested` shows no more than that is only tested.
-- A caller's scope is exactly the units on their account, or every unit for an admin. One person's credits, holds and victims are only reached after the check below of that person's unit.
+- Every write is made inside a change that ends by recomputing a case, or in one of the few functions that src/main.stet lists, which enter a person, recompute or schedule a case, or keep accounts and views. That a change writes only to its own case is only tested.
+- A viewer's request never makes such a change, or gets the table of notices or a person's victims. That a viewer's query for `notice_requested` shows no more than that is only tested.
+- A caller's scope is exactly the units on their account, or every unit for an admin. The functions that give one person's credits, holds or victims are only called after that person's unit has been checked, as below.
 
 **Checked on every call,** apart from the SQL that found the rows. A failed check gives 500:
 - Nobody who is listed, shown or changed is from outside the caller's units. Only an admin reaches the account routes.
@@ -80,7 +80,7 @@ A filter or a sort order can name `id`, `booking_number`, `name`, `unit`, `sente
 **Checked by the database at every commit,** whoever makes it. It refuses:
 - a release under an active hold, a transfer without one, and a new notice about a held person
 - a departure before the stored release date, or before the sentence, less its credits, has been served
-- a stored late flag that disagrees with the victims, the holds and the log. It goes by the stored release date and days of notice
+- a stored late flag that disagrees with the victims, the holds and the log. It goes by the stored release date and days of notice, and a past release may keep its flag after a withdrawal
 - a change to the details, dates or flag of someone who has left
 - deleting or rewording a logged notice
 
