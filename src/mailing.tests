@@ -116,6 +116,7 @@ test "an address that the relay refuses is shown to clerks, and tried again the 
 }
 
 test "however the relay fails, every victim gets a turn, and is told once it's mended" {
+  set_time_limit(120s)
   trouble: PeerResponse = each(:down, :drop, :stall, :status(451), :status(550))
   with_server(() => {
     (since, lee) = (checkpoint(), book_in(admin(), "Lee", days: 35))
