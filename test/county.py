@@ -85,6 +85,17 @@ def enter(n):
         call("POST", f"{path}/victims", {"name": f"V{n}", "email": f"v{n}@example.org"}, copy)
 
 
+# A list holds one of the few connections that clerks and the mailer need too. This takes the best
+# of three tries, since the machine may be busy.
+def expect_quick(path, **query):
+    for _ in range(3):
+        began = time.monotonic()
+        call("GET", f"{path}?{urllib.parse.urlencode(query)}")
+        if (took := time.monotonic() - began) < 2:
+            return
+    raise AssertionError(f"{path} took {took:.0f} s with {str(query)[:80]}")
+
+
 def check():
     with concurrent.futures.ThreadPoolExecutor(4) as pool:
         list(pool.map(enter, range(INMATES)))
@@ -97,6 +108,8 @@ def check():
     view = call("POST", "/views", {"name": "Widest", "filter": widest})["id"]
     assert numbers(every_item(f"/views/{view}/releases")) == [n for n in range(INMATES) if n % 5]
     assert numbers(every_item(f"/views/{view}/transfers")) == list(range(0, INMATES, 5))
+
+    expect_quick("/inmates", filter=" or ".join(f"held_for = '{n}'" for n in range(380)))
 
     owed = [n for n in range(0, INMATES, 3) if n % 5]
     wait_until(lambda: sum(1 for notice in every_item("/notices") if notice["sent_at"]) >= len(owed))
