@@ -87,13 +87,42 @@ def enter(n):
 
 # A list holds one of the few connections that clerks and the mailer need too. This takes the best
 # of three tries, since the machine may be busy.
-def expect_quick(path, **query):
+def is_quick(path, **query):
     for _ in range(3):
         began = time.monotonic()
         call("GET", f"{path}?{urllib.parse.urlencode(query)}")
-        if (took := time.monotonic() - began) < 2:
-            return
-    raise AssertionError(f"{path} took {took:.0f} s with {str(query)[:80]}")
+        if time.monotonic() - began < 2:
+            return True
+    return False
+
+
+# Returns a filter that names the field as often as a filter may, each time with another value.
+def widest_on(field):
+    for term in [
+        lambda n: f"{field}={n}",
+        lambda n: f"{field}='{n}'",
+        lambda n: f"{field}={2000 + n}-01-01",
+        lambda n: f"{'not ' * (n % 2)}{field} and id={n}",
+    ]:
+        try:
+            call("GET", f"/inmates?{urllib.parse.urlencode({'filter': term(1)})}")
+        except urllib.error.HTTPError as refusal:
+            assert refusal.code == 400  # The field is of another kind.
+            continue
+        terms = [term(n) for n in range(499 // (1 + term(1).count(" and ")))]
+        return " or ".join(terms)[:8000].rpartition(" or ")[0]
+    raise AssertionError(f"no filter fits {field}")
+
+
+# The fields come from a reply, so this covers any that's added later.
+def check_every_field_is_quick():
+    slow = [
+        (path, field)
+        for field in call("GET", "/inmates?limit=1")["items"][0]
+        for path in ["/inmates", "/releases", "/transfers"]
+        if not is_quick(path, filter=widest_on(field), sort=field)
+    ]
+    assert slow == [], slow
 
 
 def check():
@@ -109,7 +138,8 @@ def check():
     assert numbers(every_item(f"/views/{view}/releases")) == [n for n in range(INMATES) if n % 5]
     assert numbers(every_item(f"/views/{view}/transfers")) == list(range(0, INMATES, 5))
 
-    expect_quick("/inmates", filter=" or ".join(f"held_for = '{n}'" for n in range(380)))
+    assert is_quick("/inmates", filter=" or ".join(f"held_for = '{n}'" for n in range(380)))
+    check_every_field_is_quick()
 
     owed = [n for n in range(0, INMATES, 3) if n % 5]
     wait_until(lambda: sum(1 for notice in every_item("/notices") if notice["sent_at"]) >= len(owed))
