@@ -123,6 +123,8 @@ pub fn page(
     }
   }
 
+  // Postgres can spend longer compiling a wide filter than running it, and can't be stopped there.
+  _ = tx.one<Text>("select set_config('jit', 'off', true)")
   found = search.query(scope, listing).page_in<Person>(edit tx, paging.page())
 
   // The SQL is made from staff's own text, so its rows are checked before anyone sees them.

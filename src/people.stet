@@ -27,18 +27,22 @@ pub Person is Json { writes_null = true }
 
 // Holds are read from their own table each time, so no list depends on a stored copy of them.
 // And a release turns late by the calendar alone, even if no job is running.
+//
+// Join other tables as these are. Postgres would run a subquery in the list of columns again for
+// each time that a filter names it.
 pub fn in_scope(scope: Scope) -> sql.Rows<Person> {
   today = office.today()
   active_holds = scope.holds().where("lifted_on is null")
   """
     select id, booking_number, name, unit, sentence_start, sentence_days, release_date,
-      release_date - {today}::date as days_left, status, left_on,
-      exists (select 1 from {active_holds} active where active.inmate_id = person.id) as is_held,
-      (select string_agg(distinct agency, '; ' order by agency) from {active_holds} active
-        where active.inmate_id = person.id) as held_for,
-      exists (select 1 from {scope.notice_requests()} request where request.inmate_id = person.id)
-        as notice_requested,
-      coalesce(late_after < {today}::date, false) as notice_late
-    from {scope.inmates()} person
+      release_date - {today}::date as days_left, status, left_on, is_held, held_for,
+      notice_requested, coalesce(late_after < {today}::date, false) as notice_late
+    from {scope.inmates()} person,
+      lateral (
+        select count(*) > 0 as is_held, string_agg(distinct agency, '; ' order by agency) as held_for
+        from {active_holds} active where active.inmate_id = person.id) holds,
+      lateral (
+        select count(*) > 0 as notice_requested
+        from {scope.notice_requests()} request where request.inmate_id = person.id) requests
     """
 }
