@@ -178,6 +178,24 @@ test "a mail that the relay never confirmed is logged, but doesn't count as noti
   })
 }
 
+// Moves the clock on, and lets the mailer work every three hours.
+fn pass_days(days: Int) {
+  for _ in 0..days * 8 {
+    move_clock(3h)
+    wait(3s)
+  }
+}
+
+test "a relay that delivers but never confirms doesn't flood the victim" {
+  with_server(() => {
+    since = checkpoint()
+    set_peer("smtp", :drop)
+    _ = add_victim(book_in(admin(), "Lee", days: 35), "vi")
+    pass_days(3)
+    expect mails(since, "vi").size <= 10
+  })
+}
+
 test "a wrong date that may have arrived is corrected, even back to the first one" {
   with_server(() => {
     (since, lee) = (checkpoint(), book_in(admin(), "Lee", days: 35))
