@@ -178,11 +178,25 @@ test "a mail that the relay never confirmed is logged, but doesn't count as noti
   })
 }
 
+// How an attempt ends, once the relay has the mail.
+type Ending = confirmed | hung_up | crashed | lease_lost
+
 // Moves the clock on, and lets the mailer work every three hours.
-fn pass_days(days: Int) {
+fn pass_days(days: Int, ending: Ending) {
+  set_peer("smtp", match ending {
+    :confirmed => :ok
+    :hung_up => :drop
+    :crashed | :lease_lost => :stall
+  })
+
   for _ in 0..days * 8 {
     move_clock(3h)
     wait(3s)
+    if ending == :lease_lost { wait(11m, jumps: 2) }
+    if ending == :crashed {
+      kill()
+      start([])
+    }
   }
 }
 
@@ -191,8 +205,24 @@ test "a relay that delivers but never confirms doesn't flood the victim" {
     since = checkpoint()
     set_peer("smtp", :drop)
     _ = add_victim(book_in(admin(), "Lee", days: 35), "vi")
-    pass_days(3)
+    pass_days(3, :hung_up)
     expect mails(since, "vi").size <= 10
+  })
+}
+
+test "trouble that lasts costs a victim one mail a day, and they're told within a day of its end" {
+  set_time_limit(120s)
+  ending: Ending = each(:hung_up, :crashed, :lease_lost)
+  with_server(() => {
+    set_peer("smtp", :down, optional: true)  // until the trouble begins
+    _ = add_victim(book_in(admin(), "Lee", days: 35), "vi")
+    pass_days(3, ending)
+    since = checkpoint()
+    pass_days(3, ending)
+    expect mails(since, "vi").size == 3
+
+    pass_days(1, :confirmed)
+    expect admin().get("/notices").json_at("items.0.sent_at") != "null"
   })
 }
 
