@@ -30,6 +30,7 @@
 - A victim who wasn't reached before a release is still mailed afterward.
 - A notice that the relay didn't confirm is logged with no `sent_at`, and doesn't count. Notices that were logged before a hold stay in the log.
 - A failed mail is tried again until it's sent or the victim withdraws: after 5 minutes, after an hour if it may have arrived, and after a day if the relay refused it. One that was cut short, as by a crash, is tried again at once, after that person's other victims have had their turn.
+- If a victim's logged notices keep going unconfirmed, the wait is at least 30 minutes after the second, and doubles with each one, up to a day. That holds for a new date too.
 - A new NOTICE_DAYS applies to everyone in custody when the server starts.
 - A view is private unless it's shared. Every staff member can read a shared view's name and filter, and its owner or an admin can change it.
 - Someone outside the caller's units gets 404. A clerk can only enter or move a person into their own units. Units' names are matched exactly.

@@ -28,8 +28,8 @@ pub data Inmate is Row {
   left_on: Date?,
 }
 
-// A victim who hasn't withdrawn. `retry_at` is set if the last attempt to mail them failed, or was
-// cut short.
+// A victim who hasn't withdrawn. `retry_at` is set if the last attempt to mail them failed, was cut
+// short, or is a repeat that hasn't been confirmed yet.
 pub data Victim { id: Int, name: Text, email: Text, last_notice: Notice?, retry_at: Moment? = none }
 
 // A case as it stands `today`. Its inmate's row is locked.

@@ -11,6 +11,7 @@ import server/db { Tx }
 import server/jobs
 import server/jobs_sql
 import server/mail
+import server/row
 import ./access
 import ./cases
 import ./letters { Letter }
@@ -33,11 +34,25 @@ pub table Failure | retry_after: Duration {
   refused         | 24h
 }
 
-// A failure sends its victim to the back of the line.
-claim every failure: Failure { failure.retry_after > 0s }
+// A failure sends its victim to the back of the line, but not for more than a day.
+claim every failure: Failure { 0s < failure.retry_after <= 24h }
 
 pub Failure is Json
 pub Failure is Row
+
+// The least wait after a notice that follows this many unconfirmed ones. Each may have reached the
+// victim, and stays in the log.
+table wait_after_repeat(unconfirmed: Int) -> Duration {
+  1    => 30m
+  2    => 1h
+  3    => 2h
+  4    => 4h
+  5    => 8h
+  6    => 16h
+  else => 24h
+}
+
+claim every unconfirmed: Int { 0s < wait_after_repeat(unconfirmed) <= 24h }
 
 type Outcome = sent(notice_id: Int, at: Moment) | failed(Failure) | no_longer_owed
 
@@ -117,11 +132,26 @@ fn log_if_still_owed(edit tx: Tx, letter: Letter) -> Int? {
     case = cases.current(edit same, scope, inmate)
     victim = try case.victims.first_where(each => each.id == letter.victim_id)
     if (try letters.owed_to(case, victim)) != letter { return none }
+    put_off_next_repeat(edit same, scope, letter)
     same.execute_one<Int>("""
       insert into {scope.notices_of(letter.inmate_id)} (victim_id, email, release_date, body)
       values ({letter.victim_id}, {letter.email}, {letter.release_date}, {letter.text}) returning id
       """)
   })
+}
+
+// This is saved with the notice, so it holds even if the attempt is cut short.
+fn put_off_next_repeat(edit tx: Tx, scope: access.Scope, letter: Letter) {
+  notices = scope.notices_of(letter.inmate_id).where("victim_id = {letter.victim_id}")
+  unconfirmed = row.required(tx.one<Int>("""
+    select count(*) from {notices}
+    where id > (select coalesce(max(id), 0) from {notices} sent where sent.sent_at is not null)
+    """))
+  if unconfirmed == 0 { return }
+  tx.must_change("""
+    update {scope.victims_of(letter.inmate_id)}
+    set retry_at = {Clock.now() + wait_after_repeat(unconfirmed)} where id = {letter.victim_id}
+    """)
 }
 
 fn save_attempt(edit tx: Tx, found: DueInmate?, attempt: Attempt) {
@@ -141,7 +171,8 @@ fn save_attempt(edit tx: Tx, found: DueInmate?, attempt: Attempt) {
       }
       :failed(failure) => same.must_change("""
         update {scope.victims_of(id)}
-        set mail_failure = {failure}, retry_at = {Clock.now() + failure.retry_after}
+        set mail_failure = {failure},
+          retry_at = greatest(retry_at, {Clock.now() + failure.retry_after})
         where id = {attempt.victim_id}
         """)
       :no_longer_owed => {}

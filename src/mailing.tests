@@ -203,7 +203,7 @@ fn pass_days(days: Int, ending: Ending) {
 test "a relay that delivers but never confirms doesn't flood the victim" {
   with_server(() => {
     since = checkpoint()
-    set_peer("smtp", :drop)
+    set_peer("smtp", :down, optional: true)  // until the trouble begins
     _ = add_victim(book_in(admin(), "Lee", days: 35), "vi")
     pass_days(3, :hung_up)
     expect mails(since, "vi").size <= 10
