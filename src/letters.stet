@@ -47,6 +47,11 @@ pub fn next_due(case: Case, local: Zone, now: Moment) -> Letter? {
     }
   }
 
+  // The letter is to whoever has been due the longest.
+  claim if result is some(letter) {
+    case.next_mail(local) is some((victim, _)) and owed_to(case, victim) == some(letter)
+  }
+
   // As long as the calendar agrees with the clock, the mailer never rests while a victim is
   // waiting.
   claim if every victim in case.victims {
