@@ -333,23 +333,29 @@ fn set_up_unit(name: Str) -> Customer {
   viewer = add_staff("{name}-viewer", "viewer", [name])
   for staff in [clerk, viewer] { _ = save_view(staff, "{name}'s view", "true") }
 
-  for kind in ["free", "held"] {
+  // Each list needs two people to have a second page.
+  for kind in ["free", "held", "free-too", "held-too"] {
     inmate = book_in(clerk, "{name}-{kind}", unit: name, days: 1)
     _ = clerk.post("{inmate}/credits", `{"days":1,"reason":"work"}`)
     _ = clerk.post(
       "{inmate}/victims",
       `{"name":"Vi the victim","email":"` + "{name}@example.org" + `"}`,
     )
-    if kind == "held" {
+    if kind.starts_with("held") {
       _ = clerk.post("{inmate}/holds", `{"agency":"Pine","reason":"warrant"}`)
     }
   }
 
   for list in ["/inmates", "/releases", "/transfers"] { _ = clerk.get("{list}?sort=-name") }
   sorted = `{"name":"Sorted","filter":"true","sort":"-name"}`
-  _ = clerk.put("/views/{clerk.post("/views", sorted).int_at("id")}", sorted)
+  view = "/views/{clerk.post("/views", sorted).int_at("id")}"
+  _ = clerk.put(view, sorted)
 
   wait(3s)
+  for list in ["/releases", "/transfers", "{view}/releases", "{view}/transfers", "/notices"] {
+    _ = clerk.get("{list}?after={clerk.get("{list}?limit=1").text_at("next")}")
+  }
+
   Customer {
     people: [clerk, viewer],
     staff: [admin()],
