@@ -4,10 +4,14 @@
 - **How many days of notice are required?** The spec doesn't say. It's the setting NOTICE_DAYS, which is 30 unless it's set.
 - **Does a notice still count once the release date moves?** We say no, whichever way it moves. The victim is mailed the new date, and the release is flagged if that mail is too late.
 - **Should a late notice delay a release?** We say no, since that would keep someone past their sentence. The release goes ahead and stays flagged.
-- **Should a victim be told of a hold or a transfer?** We send nothing about a held person, even if the victim was told a release date before the hold came.
-- **When does a credit count?** From its `effective_on` day, so one that's dated ahead doesn't move the expected date until that morning. A large one can then make a notice late.
+- **Should a victim be told of a hold or a transfer?** We send nothing about a held person, even if the victim was told a release date before the hold came, in a letter that says "We will write again if that date changes."
+- **When does a credit count?** From its `effective_on` day, so one that's dated ahead doesn't move the expected date until that morning. A large one can leave a victim with no warning at all: a person who is listed as 61 days away may be released the next day, flagged as late, though the credit was entered weeks before. The alternative is to count such credits in the expected date as soon as they're entered.
 - **What about people with no sentence yet, or a life sentence?** The spec only speaks of sentences that end, so every record needs a start and a number of days.
 - **Can a release that was recorded by mistake be undone?** Not through the service. The person is entered again, under a new booking number.
+- **Are "B-1", "b-1" and "B-1 " the same booking number?** We match them exactly, so one person can be entered twice, and a hold on one record doesn't stop the release of the other. The alternative is to ignore case and spaces, once any such twins have been merged.
+- **May staff learn how many records other units have?** Ids count up across all units, so their gaps show that, and nothing about who. The alternative is random ids.
+- **Does the relay lock an account after failed logins?** With a wrong password we try once for each waiting victim, every 5 minutes. The alternative is to stop all mail after a refusal, which would also delay it when the refusal was a passing one.
+- **Should an account's searches be limited?** They aren't. On 44,000 records, one account that sends dozens of the widest filters at once delays other staff by up to 7 seconds a request. A limit would also refuse a page that opens many views together.
 
 ## Rules that must always hold
 1. Nobody with an active outside hold is released, put on a release list or named in a release notice, whatever a saved view says. They are on the transfer list, and nobody is transferred without such a hold.
@@ -29,11 +33,11 @@
 - A release is flagged from the day after its deadline. A victim who withdraws before the release no longer counts, and a held person is never flagged.
 - A victim who wasn't reached before a release is still mailed afterward.
 - A notice that the relay didn't confirm is logged with no `sent_at`, and doesn't count. Notices that were logged before a hold stay in the log.
-- A failed mail is tried again until it's sent or the victim withdraws: after 5 minutes, after an hour if it may have arrived, and after a day if the relay refused it. One that was cut short, as by a crash, is tried again at once, after that person's other victims have had their turn.
+- A failed mail is tried again until it's sent or the victim withdraws: after 5 minutes, after an hour if it may have arrived, and after a day if the relay said that the address or the message is bad. One that was cut short, as by a crash, is tried again at once, after that person's other victims have had their turn.
 - If a victim's logged notices keep going unconfirmed, the wait is at least 30 minutes after the second, and doubles with each one, up to a day. That holds for a new date too.
 - A new NOTICE_DAYS applies to everyone in custody when the server starts.
 - A view is private unless it's shared. Every staff member can read a shared view's name and filter, and its owner or an admin can change it.
 - Someone outside the caller's units gets 404. A clerk can only enter or move a person into their own units. Units' names are matched exactly.
-- Booking numbers are unique across all units, so a clerk can learn that one is in use. Ids count up across all units too, so their gaps show how many records other units have added.
+- Booking numbers are unique across all units, so a clerk can learn that one is in use.
 - The first admin's account can't be changed, and its token is always ADMIN_TOKEN.
 - A person can have 5,000 credits, 1,000 holds and 1,000 victims, and an account 500 views. A filter can have 8,000 bytes and 500 comparisons.
