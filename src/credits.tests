@@ -1,6 +1,9 @@
 import tasks
-import server/scenarios { becomes_true, day, kill, move_clock, start }
-import ./helpers { add_staff, admin, book_in, give_credit, with_server }
+import server/scenarios { becomes_true, checkpoint, day, kill, move_clock, start, wait }
+import ./helpers {
+  add_staff, add_victim, admin, book_in, date_of, give_credit, is_late, mails, names_day, send_out,
+  with_server,
+}
 
 with scenarios
 
@@ -57,5 +60,46 @@ test "only a clerk of the unit adds a credit" {
     expect ann.get("{lee}/credits").status() == 404
     expect bo.post("{lee}/credits", body).status() == 403
     expect bo.get("{lee}/credits").int_at("items.size") == 0
+  })
+}
+
+// ## Credits that are dated ahead
+
+// Each credit is a number of days, and the day that it's effective on. The victim has the person's
+// name.
+fn book_in_with(name: Str, credits: [(Int, Int)], days: Int = 100) -> Text {
+  inmate = book_in(admin(), name, days: days)
+  for (credit, from_day) in credits { give_credit(inmate, credit, "{date_of(from_day)}") }
+  _ = add_victim(inmate, name)
+  inmate
+}
+
+fn is_due_on(inmate: Str, day_count: Int) -> Bool { release_date(inmate) == "{date_of(day_count)}" }
+
+// Begins at noon on day 0, so that each day that's passed to has had its recomputation.
+fn from_noon(scene: fn()) {
+  with_server(() => {
+    move_clock(9h)
+    scene()
+  })
+}
+
+fn pass(days: Int) {
+  move_clock(day * days)
+  wait(3s)
+}
+
+test "a credit that's dated ahead sets the date at once, and the victim is warned in time" {
+  from_noon(() => {
+    (since, lee) = (checkpoint(), book_in_with("lee", [(60, 40)]))
+    for today in 0..40 {
+      expect is_due_on(lee, 40) and admin().get(lee).int_at("days_left") == 40 - today
+      expect mails(since, "lee").size == if today < 3 { 0 } else { 1 }
+      expect send_out(lee, "release") == "not_due" and not is_late(lee)
+      pass(1)
+    }
+
+    expect send_out(lee, "release") == "done" and not is_late(lee)
+    expect mails(since, "lee") is [only] and names_day(only, 40)
   })
 }

@@ -1,14 +1,10 @@
 import tasks
 import server/scenarios { day, move_clock }
-import ./helpers { add_staff, admin, book_in, give_credit, lift, put_on_hold, with_server }
+import ./helpers {
+  add_staff, admin, book_in, give_credit, lift, put_on_hold, send_out, with_server,
+}
 
 with scenarios
-
-// Returns the refusal's code, or "done".
-fn send_out(inmate: Str, how: Str) -> Text {
-  reply = admin().post("{inmate}/{how}", "")
-  if reply.status() == 204 { "done" } else { reply.text_at("code") }
-}
 
 const warrant: Str = `{"agency":"Pine County","reason":"warrant"}`
 

@@ -1,6 +1,8 @@
 // What the scenes share. Each runs the real server beside an empty database, on a simulated network
 // and clock. It begins on Monday 2027-03-01, at 03:00 by the office's clock.
 import json
+import time { Date }
+import zone
 import server/db { Schema }
 import server/scenarios { Checkpoint, TestClient, as_user, becomes_true, mail_relay_address, wait }
 import server/test_db
@@ -17,6 +19,11 @@ pub fn with_server(scene: fn()) {
     "MAIL_FROM=records@example.gov",
   ]
   test_db.run(main.main, database.Migrations.steps, settings: settings, scene)
+}
+
+// Day 0 is the scene's first.
+pub fn date_of(day_count: Int) -> Date {
+  Date { year: 2027, month: 3, day: 1 }.plus_days(day_count) else panic("off the calendar")
 }
 
 pub fn with_token(name: Str, token: Str) -> TestClient {
@@ -65,6 +72,12 @@ pub fn put_on_hold(inmate: Str, agency: Str = "Pine County") -> Text {
 
 pub fn lift(hold: Str) { expect admin().post("{hold}/lift", "").status() == 204 }
 
+// Returns the refusal's code, or "done".
+pub fn send_out(inmate: Str, how: Str) -> Text {
+  reply = admin().post("{inmate}/{how}", "")
+  if reply.status() == 204 { "done" } else { reply.text_at("code") }
+}
+
 // The names in a list, in its order, with spaces between them.
 pub fn names(client: TestClient, path: Str) -> Text {
   reply = client.get(path)
@@ -91,6 +104,10 @@ pub fn is_late(inmate: Str) -> Bool { admin().get(inmate).json_at("notice_late")
 // The text of each mail that has reached NAME@example.org.
 pub fn mails(since: Checkpoint, name: Str) -> List<Text> {
   since.outgoing_calls("MAIL {name}@example.org").map(mail => copy mail.body)
+}
+
+pub fn names_day(mail: Str, day_count: Int) -> Bool {
+  mail.contains(zone.format("%B %-d, %Y", date_of(day_count).start_of_day()))
 }
 
 // Waits until the victim's latest mail has these words, and the server has saved that it's sent.

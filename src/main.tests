@@ -1,13 +1,13 @@
 // Tests of the whole service, against rules that are written here from the spec's words.
 import json
-import time { Date }
-import zone
 import server/access_test { Customer }
 import server/scenarios {
   Checkpoint, TestClient, checkpoint, day, kill, move_clock, set_peer, start, wait,
 }
 import server/test_db
-import ./helpers { add_staff, admin, book_in, mails, names, save_view, with_server }
+import ./helpers {
+  add_staff, admin, book_in, date_of, mails, names, names_day, save_view, with_server,
+}
 
 with scenarios
 
@@ -61,10 +61,6 @@ data Story {
   victims: List<Registered> = [],
   is_relay_down: Bool = false,
   ending: Ending? = none,
-}
-
-fn date_of(day_count: Int) -> Date {
-  Date { year: 2027, month: 3, day: 1 }.plus_days(day_count) else panic("off the calendar")
 }
 
 fn Story.is_held(self) -> Bool { not @holds.is_empty() }
@@ -190,11 +186,10 @@ fn Story.play(edit self, step: Step) {
 // any.
 fn Story.check_mail(edit self) {
   named_day = @ending.map(ending => ending.on_day) else @release_day()
-  words = zone.format("%B %-d, %Y", date_of(named_day).start_of_day())
   for at in 0..@victims.size {
     received = mails(@since, @victims[at].name)
     if @is_owed_mail(@victims[at]) and not @is_relay_down {
-      expect received.last() is some(text) and text.contains(words)
+      expect received.last() is some(text) and names_day(text, named_day)
       @victims[at].mail_count += 1
       @victims[at].told = Told { release_day: @release_day(), on_day: @today }
     }
