@@ -37,6 +37,17 @@ pub fn Custody.release_date(self, today: Date) -> Date {
   latest
 }
 
+// A date that staff and victims were given never moves by the calendar alone, until it has come.
+pub proof fn date_holds_until_it_comes(custody: Custody, today: Date, later: Date) {
+  require every hold in custody.holds {
+    if hold.lifted_on is some(lifted) { lifted.day_number() <= today.day_number() }
+  }
+
+  claim if today.day_number() <= later.day_number() <= custody.release_date(today).day_number() {
+    custody.release_date(later).day_number() == custody.release_date(today).day_number()
+  }
+}
+
 pub type Departure = released | transferred
 pub Departure is Row
 

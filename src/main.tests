@@ -65,10 +65,17 @@ data Story {
 
 fn Story.is_held(self) -> Bool { not @holds.is_empty() }
 
+fn Story.is_served(self, on_day: Int) -> Bool {
+  earned = @credits.sum(((days, from_day)) => if from_day <= on_day { days } else { 0 })
+  @length - earned.clamp(0, @length) <= on_day
+}
+
 fn Story.release_day(self) -> Int {
   if @ending is some(ending) { return ending.release_day }
-  earned = @credits.sum(((days, from_day)) => if from_day <= @today { days } else { 0 })
-  max(@length - earned.clamp(0, @length), @last_lifted)
+  var first = @today
+  while not @is_served(first) { first += 1 }
+  while @is_served(first - 1) { first -= 1 }
+  max(first, @last_lifted)
 }
 
 fn Story.is_late(self) -> Bool {
@@ -121,7 +128,7 @@ fn Story.pass(edit self, days: Int) {
 
 fn Story.send_out(edit self, how: Str, status: Str) {
   expect @outsider.post("{@lee}/{how}", "").status() == 404
-  may_leave = @ending is none and @today >= @release_day() and @is_held() == (how == "transfer")
+  may_leave = @ending is none and @is_served(@today) and @is_held() == (how == "transfer")
   expect @clerk.post("{@lee}/{how}", "").status() == if may_leave { 204 } else { 409 }
   if may_leave {
     @ending = Ending { status, on_day: @today, release_day: @release_day(), is_late: @is_late() }
