@@ -5,7 +5,6 @@
 - **Does a notice still count once the release date moves?** We say no, whichever way it moves. The victim is mailed the new date, and the release is flagged if that mail is too late.
 - **Should a late notice delay a release?** We say no, since that would keep someone past their sentence. The release goes ahead and stays flagged.
 - **Should a victim be told of a hold or a transfer?** We send nothing about a held person, even if the victim was told a release date before the hold came, in a letter that says "We will write again if that date changes."
-- **When does a credit count?** From its `effective_on` day, so one that's dated ahead doesn't move the expected date until that morning. A large one can leave a victim with no warning at all: a person who is listed as 61 days away may be released the next day, flagged as late, though the credit was entered weeks before. The alternative is to count such credits in the expected date as soon as they're entered.
 - **What about people with no sentence yet, or a life sentence?** The spec only speaks of sentences that end, so every record needs a start and a number of days.
 - **Can a release that was recorded by mistake be undone?** Not through the service. The person is entered again, under a new booking number.
 - **Are "B-1", "b-1" and "B-1 " the same booking number?** We match them exactly, so one person can be entered twice, and a hold on one record doesn't stop the release of the other. The alternative is to ignore case and spaces, once any such twins have been merged.
@@ -17,13 +16,16 @@
 1. Nobody with an active outside hold is released, put on a release list or named in a release notice, whatever a saved view says. They are on the transfer list, and nobody is transferred without such a hold.
 2. Every victim who asked for notice is told the release date at least the required number of days before it, or the release is flagged as late.
 3. No staff member sees or changes a person outside their own units, through a saved view or any other way.
-4. Nobody is released before their sentence, less their credits, has been served, and lost credits never make a sentence longer.
+4. Nobody is released before their sentence, less their credits, has been served, and lost credits never make a sentence longer. Nobody leaves on the strength of a credit that hasn't taken effect.
 5. Every notice that was sent is in the log, and stays there as it was sent.
 6. Every victim who is owed a mail gets a turn, however another's mail fails.
 7. Viewers change no record, and never learn who the victims are. Only admins manage accounts.
+8. Unless a record is changed, its release date stays the same up to and including that date.
 
 ## Other rules
 - Every date is by the office's clock. A 30-day sentence that starts on 1 March ends on 31 March.
+- A sentence is *served on a day* if it ends on or before that day, by the credits in effect on that day. If it isn't served today, the release date is the first later day on which it is, by all that has been entered. If it is, the date is the first of the unbroken run of served days that reaches today. Lists, views, letters and the late flag all go by this date.
+- So a loss that takes effect after the release date moves it only when that day comes, and only if the person is still in custody and it leaves them time to serve.
 - A release date is recomputed at every change to its record, before a departure or a mail, and at 05:00. A missed morning is made up when the server starts.
 - A credit is never edited or removed. An opposite credit undoes it.
 - A hold is active until a clerk lifts it. If that's after the sentence has ended, the release date is the day it was lifted.

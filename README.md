@@ -47,7 +47,7 @@ Send a token as `Authorization: Bearer`. A *viewer* reads records and saves view
 | `GET /views/:id/releases`, `/views/:id/transfers` | viewer | The people that the view selects |
 | `GET /inmates/:id`, `…/credits`, `…/holds` | viewer | One person's record |
 | `POST /inmates`; `PATCH /inmates/:id` | clerk | `booking_number`, `name`, `unit`, `sentence_start`, `sentence_days` |
-| `POST /inmates/:id/credits` | clerk | `days`, which is negative for lost credit, `reason`, and optionally `effective_on` |
+| `POST /inmates/:id/credits` | clerk | `days`, which is negative for lost credit, `reason`, and optionally `effective_on`. One that's dated ahead counts toward the release date at once |
 | `POST /inmates/:id/holds`; `…/holds/:hold_id/lift` | clerk | `agency`, `reason` |
 | `GET`, `POST /inmates/:id/victims`; `POST …/victims/:victim_id/withdraw` | clerk | `name`, `email`. The list shows each victim's `mail_failure` |
 | `POST /inmates/:id/release`, `…/transfer` | clerk | Records that the person has left, or refuses with 409 |
@@ -62,8 +62,9 @@ A filter or a sort order can name `id`, `booking_number`, `name`, `unit`, `sente
 
 ## How far it's checked
 **Proved,** for the facts of a case once they've been read from the database:
-- A sentence ends after its days, less the credits in effect. Credits never lengthen it, or end it before it began.
-- The decision on a release allows it exactly when no hold is active and the release date has come, and that date is never before the sentence has been served. A transfer is decided alike, but needs an active hold.
+- A sentence that isn't served today ends on the first later day on which it is, counting credits that are dated ahead. One that's served today ended when the unbroken run of served days began. Credits never lengthen it, or end it before it began. The release date is that day, or the day that a hold was lifted if that's later.
+- While the facts stay the same, so does the release date, up to and including that date. This supposes that no hold was lifted on a day that's still ahead.
+- The decision on a release allows it exactly when no hold is active and the release date has come, and never unless the sentence is served by the credits in effect that day. A transfer is decided alike, but needs an active hold.
 - No letter is written about a person with an active hold. Otherwise a victim who doesn't know the date is owed one no later than a week before the deadline, and at once if they were told a wrong date.
 - Of a person's victims, the one who has been due the longest is picked next, and only a wait for a retry puts a victim off. A letter is written whenever one of them is due, provided that the time zone's days begin when its calendar says so, which is tested.
 - The day after which a release counts as late is its deadline, unless the person is held, or every victim's last notice had the right date and was sent by then.

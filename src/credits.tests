@@ -28,12 +28,13 @@ test "credits that are entered at the same time all count" {
   })
 }
 
-test "each morning's recomputation counts the credits that have come into effect" {
+test "each morning's recomputation counts the losses that have come into effect" {
   with_server(() => {
     lee = book_in(admin(), "Lee", days: 30)
-    give_credit(lee, 1, from_day: "2027-03-02")
-    give_credit(lee, 2, from_day: "2027-03-03")
-    for expected in ["2027-03-31", "2027-03-30", "2027-03-28"] {
+    give_credit(lee, 30)
+    give_credit(lee, -2, from_day: "2027-03-02")
+    give_credit(lee, -5, from_day: "2027-03-04")
+    for expected in ["2027-03-01", "2027-03-03", "2027-03-03", "2027-03-08"] {
       move_clock(2h)  // to 05:00
       expect becomes_true(1m, () => release_date(lee) == expected)
       move_clock(22h)
@@ -44,7 +45,9 @@ test "each morning's recomputation counts the credits that have come into effect
 test "a morning that was missed is made up when the server starts" {
   with_server(() => {
     lee = book_in(admin(), "Lee", days: 30)
-    give_credit(lee, 4, from_day: "2027-03-03")
+    give_credit(lee, 30)
+    give_credit(lee, -26, from_day: "2027-03-03")
+    expect release_date(lee) == "2027-03-01"
     kill()
     move_clock(day * 5)
     start([])

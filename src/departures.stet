@@ -19,7 +19,7 @@ fn transfer(clerk: Clerk, edit tx: Tx, id: Int) { depart(clerk, edit tx, id, :tr
 fn depart(clerk: Clerk, edit tx: Tx, id: Int, how: Departure) {
   scope = clerk.scope()
   cases.change(edit tx, scope, id, same => {
-    // A credit may have come into effect since the last recomputation.
+    // A loss of credit may have come into effect since the last recomputation.
     case = cases.recompute(edit same, scope, id)
     if case.custody.refusal(how, case.today) is some(refusal) { fail error_for(refusal) }
     same.must_change("""

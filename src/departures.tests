@@ -45,10 +45,10 @@ test "a held person is transferred, and is released only once every hold is lift
 test "a credit that was lost since the last recomputation stops a release" {
   with_server(() => {
     lee = book_in(admin(), "Lee", days: 10)
-    give_credit(lee, 9)
+    give_credit(lee, 10)
     give_credit(lee, -9, from_day: "2027-03-02")
     move_clock(day)  // to 03:00, which is before the morning's recomputation
-    expect admin().get(lee).int_at("days_left") == 0
+    expect admin().get(lee).int_at("days_left") == -1
     expect send_out(lee, "release") == "not_due"
   })
 }

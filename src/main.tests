@@ -274,7 +274,7 @@ test "a story that ends in a transfer" {
   expect ending == Ending { status: "transferred", on_day: 40, release_day: 40, is_late: false }
 }
 
-test "a story in which a credit that's dated ahead makes the notice late" {
+test "a story in which a credit that's dated ahead is entered too late for notice" {
   ending = tell([
     :credit_ahead(20, 12),
     :pass(8),

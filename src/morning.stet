@@ -1,4 +1,4 @@
-// Recomputes every case each morning, as credits come into effect. Each case has its own time and
+// Recomputes every case each morning, as losses come into effect. Each case has its own time and
 // transaction, so one that fails holds up no other, and a missed morning is made up at the start.
 import server/db { Tx }
 import ./access

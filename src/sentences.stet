@@ -12,14 +12,12 @@ pub data Sentence { starts_on: RecordDate, days: SentenceDays }
 // Days taken off a sentence, from `effective_on`. Negative days take earlier credit away.
 pub data Credit is Row { days: CreditDays, effective_on: RecordDate }
 
-spec fn days_earned(credits: [Credit], today: Date) -> Int {
-  credits.sum(credit => {
-    if credit.effective_on.day_number() <= today.day_number() { credit.days } else { 0 }
-  })
+// In these, a day is a date's `day_number()`.
+spec fn days_earned(credits: [Credit], day: Int) -> Int {
+  credits.sum(credit => if credit.effective_on.day_number() <= day { credit.days } else { 0 })
 }
 
-pub spec fn days_to_serve(sentence: Sentence, credits: [Credit], today: Date) -> Int {
-  earned = days_earned(credits, today)
+spec fn days_to_serve(sentence: Sentence, earned: Int) -> Int {
   if earned < 0 {
     sentence.days
   } else if earned > sentence.days {
@@ -29,15 +27,87 @@ pub spec fn days_to_serve(sentence: Sentence, credits: [Credit], today: Date) ->
   }
 }
 
-// Returns the day on which the sentence has been served, by the credits that are in effect today.
+// The sentence ends on or before that day, by the credits in effect on that day.
+pub spec fn Sentence.is_served(self, credits: [Credit], day: Int) -> Bool {
+  @starts_on.day_number() + days_to_serve(self, days_earned(credits, day)) <= day
+}
+
+// Returns the first day of the unbroken run of served days that reaches today. If the sentence
+// isn't served today, it's the first later day on which it is.
 pub fn Sentence.end_date(self, credits: [Credit], today: Date) -> Date {
-  claim result.day_number() == @starts_on.day_number() + days_to_serve(self, credits, today)
+  claim @is_served(credits, result.day_number())
+    and not @is_served(credits, result.day_number() - 1)
+  claim every day in result.day_number()..=today.day_number() { @is_served(credits, day) }
+  claim every day in today.day_number()..result.day_number() { not @is_served(credits, day) }
 
   // Whatever the credits are, nobody serves more than the court gave, or leaves before it began.
   claim 0 <= result.day_number() - @starts_on.day_number() <= @days
 
-  earned = credits.sum(credit => if credit.effective_on <= today { credit.days } else { 0 })
-  days_after(@starts_on, @days - earned.clamp(0, @days))
+  var in_order = copy credits
+  in_order.sort_by_int(credit => credit.effective_on.day_number())
+
+  // This visits each day on which credits take effect, and adds up all of that day's before it
+  // judges the day.
+  var reached: Date = @starts_on, served_since: Date = @starts_on, earned = 0
+  for at, credit in in_order {
+    invariant earned == in_order[..at].sum(each => each.days)
+    invariant every i in 0..at {
+      in_order[i].effective_on.day_number() <= reached.day_number()
+    }
+
+    invariant 0 <= served_since.day_number() - @starts_on.day_number() <= @days
+    invariant served_since.day_number() <= reached.day_number()
+    invariant not @is_served(credits, served_since.day_number() - 1)
+    invariant every day in served_since.day_number()..reached.day_number() {
+      @is_served(credits, day)
+    }
+
+    invariant every day in today.day_number()..reached.day_number() { not @is_served(credits, day) }
+
+    if credit.effective_on > reached {
+      prove every day in reached.day_number()..credit.effective_on.day_number() {
+        days_earned(credits, day) == earned
+      } by {
+        earned_by(credits, in_order, at, day)
+      }
+
+      end = @end_with(earned, reached, served_since)
+      if max(end, today) < credit.effective_on { return end }
+      served_since = min(end, credit.effective_on)
+      reached = credit.effective_on
+    }
+
+    earned += credit.days
+  }
+
+  prove every day: Int {
+    if day >= reached.day_number() { days_earned(credits, day) == earned }
+  } by {
+    if day >= reached.day_number() { earned_by(credits, in_order, in_order.size, day) }
+  }
+
+  @end_with(earned, reached, served_since)
+}
+
+// If just the first `count` credits are in effect on a day, they're what has been earned by then.
+proof fn earned_by(credits: [Credit], in_order: [Credit], count: Int, day: Int) {
+  require is_permutation(in_order, credits) and 0 <= count <= in_order.size
+  require every i in 0..in_order.size {
+    (in_order[i].effective_on.day_number() <= day) == (i < count)
+  }
+
+  claim days_earned(credits, day) == in_order[..count].sum(each => each.days)
+
+  prove days_earned(credits, day) == days_earned(in_order, day)
+  prove days_earned(in_order, day)
+    == days_earned(in_order[..count], day) + days_earned(in_order[count..], day)
+  prove days_earned(in_order[count..], day) == 0
+}
+
+// The end date, if the credit stays at `earned` from the day `reached` on.
+fn Sentence.end_with(self, earned: Int, reached: Date, served_since: Date) -> Date {
+  end = days_after(@starts_on, @days - earned.clamp(0, @days))
+  if end <= reached { served_since } else { end }
 }
 
 pub fn days_after(date: Date, days: Int) -> Date {
