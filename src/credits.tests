@@ -1,8 +1,8 @@
 import tasks
 import server/scenarios { becomes_true, checkpoint, day, kill, move_clock, start, wait }
 import ./helpers {
-  add_staff, add_victim, admin, book_in, date_of, give_credit, is_late, mails, names_day, send_out,
-  with_server,
+  add_staff, add_victim, admin, book_in, date_of, give_credit, is_late, lift, mails, names,
+  names_day, put_on_hold, send_out, with_server, with_upgraded_server,
 }
 
 with scenarios
@@ -104,5 +104,99 @@ test "a credit that's dated ahead sets the date at once, and the victim is warne
 
     expect send_out(lee, "release") == "done" and not is_late(lee)
     expect mails(since, "lee") is [only] and names_day(only, 40)
+  })
+}
+
+test "the date is never before a credit that it relies on, and ignores one that comes too late" {
+  from_noon(() => {
+    (lee, kim) = (book_in_with("lee", [(70, 40)]), book_in_with("kim", [(5, 98)]))
+    expect is_due_on(lee, 40) and is_due_on(kim, 98)
+    expect is_due_on(book_in_with("max", [(5, 120)]), 100)
+    pass(45)
+    expect is_due_on(lee, 40)
+  })
+}
+
+test "credits that come month by month give one date, and one mail" {
+  set_time_limit(120s)
+  from_noon(() => {
+    since = checkpoint()
+    lee = book_in_with("lee", [(5, 30), (5, 60), (5, 90), (5, 120)], days: 120)
+    for today in 0..=105 {
+      if today > 0 { pass(1) }
+      expect is_due_on(lee, 105) and mails(since, "lee").size == if today < 68 { 0 } else { 1 }
+    }
+
+    expect send_out(lee, "release") == "done" and not is_late(lee)
+  })
+}
+
+test "a loss on the date moves it from the start, and a later one only when it comes" {
+  from_noon(() => {
+    since = checkpoint()
+    expect is_due_on(book_in_with("max", [(20, 0), (-10, 80)]), 90)
+    lee = book_in_with("lee", [(20, 0), (-10, 81)])
+    kim = book_in_with("kim", [(20, 0), (-10, 81)])
+    expect is_due_on(lee, 80) and is_due_on(kim, 80)
+    pass(43)
+    pass(37)
+    expect send_out(lee, "release") == "done" and not is_late(kim)
+
+    pass(1)
+    expect is_due_on(lee, 80) and not is_late(lee) and mails(since, "lee").size == 1
+    expect is_due_on(kim, 90) and is_late(kim) and send_out(kim, "release") == "not_due"
+    expect mails(since, "kim") is [first, second] and names_day(first, 80) and names_day(second, 90)
+  })
+}
+
+test "a credit that's undone before its day moves the date back, and the victim is told at once" {
+  from_noon(() => {
+    (since, lee) = (checkpoint(), book_in_with("lee", [(60, 40)]))
+    pass(10)
+    give_credit(lee, -60, "{date_of(40)}")
+    expect is_due_on(lee, 100)
+    wait(3s)
+    expect mails(since, "lee") is [first, second]
+      and names_day(first, 40)
+      and names_day(second, 100)
+  })
+}
+
+test "a held person's date looks ahead too, until a hold that's lifted after it sets it" {
+  from_noon(() => {
+    (since, lee) = (checkpoint(), book_in_with("lee", [(60, 40)]))
+    pass(1)
+    hold = put_on_hold(lee)
+    expect names(admin(), "/transfers") == "lee" and names(admin(), "/releases") == ""
+    expect admin().get("/transfers").text_at("items.0.release_date") == "{date_of(40)}"
+    pass(38)
+    expect send_out(lee, "transfer") == "not_due"
+
+    pass(11)
+    expect mails(since, "lee").is_empty()
+    lift(hold)
+    wait(3s)
+    expect is_due_on(lee, 50) and is_late(lee)
+    expect mails(since, "lee") is [only] and names_day(only, 50)
+  })
+}
+
+// Both dates are as the build that only counted today's credits left them.
+const dated_by_earlier_build: Sql = """
+  with added as (
+    insert into inmate (booking_number, name, unit, sentence_start, sentence_days, release_date,
+      notice_days, recompute_at, status, left_on)
+    values
+      ('B-1', 'Lee', 'C', '2027-03-01', 100, '2027-06-09', 30, '2027-03-01 11:00Z', 'in_custody', null),
+      ('B-2', 'Kim', 'C', '2027-01-01', 100, '2027-01-31', 30, null, 'released', '2027-02-10'))
+  insert into credit (inmate_id, days, reason, effective_on, entered_by)
+  values (1, 60, 'work', '2027-04-10', 1), (2, 70, 'work', '2027-02-10', 1)
+  """
+
+test "people who were in custody get the new date by morning, and those who left keep theirs" {
+  with_upgraded_server(dated_by_earlier_build, () => {
+    move_clock(2h)  // to 05:00
+    expect becomes_true(1m, () => is_due_on("/inmates/1", 40))
+    expect release_date("/inmates/2") == "2027-01-31"
   })
 }

@@ -1,6 +1,7 @@
 // What the scenes share. Each runs the real server beside an empty database, on a simulated network
 // and clock. It begins on Monday 2027-03-01, at 03:00 by the office's clock.
 import json
+import sql
 import time { Date }
 import zone
 import server/db { Schema }
@@ -11,14 +12,23 @@ import ./main
 
 const admin_token: Str = "the-admin-token-for-tests"
 
-pub fn with_server(scene: fn()) {
-  settings: [Str] = [
+fn server_settings() -> List<Text> {
+  [
     "ADMIN_TOKEN={admin_token}",
     "TIME_ZONE=America/Chicago",
     "SMTP={mail_relay_address("smtp")}",
     "MAIL_FROM=records@example.gov",
   ]
-  test_db.run(main.main, database.Migrations.steps, settings: settings, scene)
+}
+
+pub fn with_server(scene: fn()) {
+  test_db.run(main.main, database.Migrations.steps, settings: server_settings(), scene)
+}
+
+// Starts the server on rows that were stored when `told_in_time_or_flagged` was the last migration.
+pub fn with_upgraded_server(rows: Sql, scene: fn()) {
+  earlier = database.Migrations.steps[..20]
+  test_db.run(main.main, earlier, settings: server_settings(), inserts: [rows], scene)
 }
 
 // Day 0 is the scene's first.
