@@ -1,4 +1,5 @@
-import server/scenarios { move_clock }
+import json
+import server/scenarios { TestClient, move_clock }
 import ./helpers { account_json, book_in, add_staff, admin, inmate_json, with_server }
 
 with scenarios
@@ -46,5 +47,53 @@ test "staff reach only their own units, and viewers change nothing" {
 
     expect admin().put("/accounts/2", account_json("ann", "clerk", [])).status() == 204
     expect ann.get(in_c).status() == 404
+  })
+}
+
+// ## Booking numbers
+
+// These two return "done", or the code of a 409.
+fn enter(clerk: TestClient, number: Str, unit: Str = "C") -> Text {
+  reply = clerk.post(
+    "/inmates",
+    json.object()
+      .put("booking_number", number)
+      .put("name", "Lee")
+      .put("unit", unit)
+      .put("sentence_start", "2027-03-01")
+      .put("sentence_days", 100)
+      .finish(),
+  )
+  if reply.status() == 201 { return "done" }
+  expect reply.status() == 409
+  reply.text_at("code")
+}
+
+fn correct(clerk: TestClient, id: Int, number: Str) -> Text {
+  reply = clerk.patch("/inmates/{id}", json.object().put("booking_number", number).finish())
+  if reply.status() == 204 { return "done" }
+  expect reply.status() == 409
+  reply.text_at("code")
+}
+
+const taken: Str = "booking_number_taken"
+
+// Every record's number, as it's shown.
+fn numbers() -> List<Text> {
+  roster = admin().get("/inmates?sort=id")
+  List.filled_by(roster.int_at("items.size"), i => roster.text_at("items.{i}.booking_number"))
+}
+
+test "a number that differs only in case or white space is taken, in every unit" {
+  with_server(() => {
+    (ann, bo) = (add_staff("ann", "clerk", ["C"]), add_staff("bo", "clerk", ["D"]))
+    expect enter(ann, "B-1") == "done"
+    for twin in ["B-1 ", "b-1", " B-1", "B - 1", "B-1\u{a0}"] {
+      expect enter(ann, twin) == taken and enter(bo, twin, unit: "D") == taken
+    }
+
+    expect enter(bo, "B1", unit: "D") == "done" and correct(bo, 2, "b-1") == taken
+    expect correct(ann, 1, "b-1") == "done"
+    expect numbers() == ["b-1", "B1"]
   })
 }
