@@ -1,4 +1,5 @@
 import json
+import tasks
 import server/scenarios { TestClient, move_clock }
 import ./helpers { account_json, book_in, add_staff, admin, inmate_json, with_server }
 
@@ -95,5 +96,76 @@ test "a number that differs only in case or white space is taken, in every unit"
     expect enter(bo, "B1", unit: "D") == "done" and correct(bo, 2, "b-1") == taken
     expect correct(ann, 1, "b-1") == "done"
     expect numbers() == ["b-1", "B1"]
+  })
+}
+
+fn plain_spelling(number: Str) -> List<Char> {
+  number.char_list().filter(char => not char.is_space()).map(char => char.lower_ascii())
+}
+
+// There are few of these, so that numbers often meet. Unicode's own case rules would join more.
+table Letter | spelled: Str {
+  small_k    | "k"
+  capital_k  | "K"
+  kelvin     | "\u{212a}"
+  small_e    | "é"
+  capital_e  | "É"
+}
+
+table Gap    | spelled: Str {
+  nothing    | ""
+  space      | " "
+  no_break   | "\u{a0}"
+  mixed      | "\u{202f} \u{3000}"
+  hyphen     | "-"
+  zero_width | "\u{200b}"
+}
+
+type Position = Int where 0 <= it <= 2
+
+// An entry, or a correction of the record at that position in the roster, if there's one.
+data Typing { corrects: Position?, letter: Letter, gap: Gap, gap_at: Position }
+
+fn Typing.number(self) -> Text {
+  var parts: List<Text> = [@letter.spelled, "1"]
+  parts.insert(@gap_at, @gap.spelled)
+  parts.join("")
+}
+
+test "a number is refused exactly when another record has the same one" (typings: [Typing; 12]) {
+  set_time_limit(120s)
+  with_server(() => {
+    var stored = List<Text>()
+    for typing in typings {
+      number = typing.number()
+      holder = stored.find_where(other => plain_spelling(other) == plain_spelling(number))
+      if typing.corrects is some(at) and at < stored.size {
+        is_free = holder is none or holder == some(at)
+        id = admin().get("/inmates?sort=id").int_at("items.{at}.id")
+        expect correct(admin(), id, number) == if is_free { "done" } else { taken }
+        if is_free { stored[at] = number }
+      } else {
+        expect enter(admin(), number) == if holder is none { "done" } else { taken }
+        if holder is none { stored.push(number) }
+      }
+
+      expect numbers() == stored
+    }
+  })
+}
+
+test "of clerks who enter or correct to the same number at once, only one succeeds" {
+  set_time_limit(120s)
+  (second, corrections) = (each("B-1", "b-1 "), each(0..=2))
+  with_server(() => {
+    clerks = [(add_staff("ann", "clerk", ["C"]), "C"), (add_staff("bo", "clerk", ["D"]), "D")]
+    for (clerk, unit) in clerks { expect enter(clerk, "{unit}-9", unit) == "done" }
+    outcomes = simulate(only: [], () => tasks.map_index(2, i => {
+      ((clerk, unit), number) = (clerks[i], if i == 0 { "B-1" } else { second })
+      if i < corrections { correct(clerk, i + 1, number) } else { enter(clerk, number, unit) }
+    }))
+
+    expect outcomes.sorted() == [taken, "done"]
+    expect numbers().count(number => plain_spelling(number) == plain_spelling("B-1")) == 1
   })
 }
