@@ -7,7 +7,6 @@
 - **Should a victim be told of a hold or a transfer?** We send nothing about a held person, even if the victim was told a release date before the hold came, in a letter that says "We will write again if that date changes."
 - **What about people with no sentence yet, or a life sentence?** The spec only speaks of sentences that end, so every record needs a start and a number of days.
 - **Can a release that was recorded by mistake be undone?** Not through the service. The person is entered again, under a new booking number.
-- **Are "B-1", "b-1" and "B-1 " the same booking number?** We match them exactly, so one person can be entered twice, and a hold on one record doesn't stop the release of the other. The alternative is to ignore case and spaces, once any such twins have been merged.
 - **May staff learn how many records other units have?** Ids count up across all units, so their gaps show that, and nothing about who. The alternative is random ids.
 - **Does the relay lock an account after failed logins?** With a wrong password we try once for each waiting victim, every 5 minutes. The alternative is to stop all mail after a refusal, which would also delay it when the refusal was a passing one.
 - **Should an account's searches be limited?** They aren't. On 44,000 records, one account that sends dozens of the widest filters at once delays other staff by up to 7 seconds a request. A limit would also refuse a page that opens many views together.
@@ -21,6 +20,7 @@
 6. Every victim who is owed a mail gets a turn, however another's mail fails.
 7. Viewers change no record, and never learn who the victims are. Only admins manage accounts.
 8. Unless a record is changed, its release date stays the same up to and including that date.
+9. No entry or correction gives two records the same booking number, even when two clerks act at once.
 
 ## Other rules
 - Every date is by the office's clock. A 30-day sentence that starts on 1 March ends on 31 March.
@@ -40,6 +40,7 @@
 - A new NOTICE_DAYS applies to everyone in custody when the server starts.
 - A view is private unless it's shared. Every staff member can read a shared view's name and filter, and its owner or an admin can change it.
 - Someone outside the caller's units gets 404. A clerk can only enter or move a person into their own units. Units' names are matched exactly.
-- Booking numbers are unique across all units, so a clerk can learn that one is in use.
+- Two booking numbers are the same if they differ only in the case of the letters A to Z, or in white space anywhere, including no-break spaces. Every other character counts. A number is shown and filtered as it was typed, and a record's own number may be respelled.
+- Entering a number that's the same as another record's, or correcting a number to one, gets 409 `booking_number_taken`. That covers every unit and people who have left, so a clerk can learn that a number is in use.
 - The first admin's account can't be changed, and its token is always ADMIN_TOKEN.
 - A person can have 5,000 credits, 1,000 holds and 1,000 victims, and an account 500 views. A filter can have 8,000 bytes and 500 comparisons.

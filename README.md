@@ -7,7 +7,7 @@ Build it with `stet build`, which writes tmp/main. Any number of copies can shar
 
 | Setting | |
 |-|-|
-| `DATABASE_URL` | Postgres 14 or later. The tables are created at the start |
+| `DATABASE_URL` | Postgres 14 or later, with the encoding UTF8. The tables are created at the start |
 | `ADMIN_TOKEN` | The first admin's token, of 16 bytes or more |
 | `TIME_ZONE` | The office's zone, such as `America/Chicago` |
 | `SMTP`, `MAIL_FROM` | The relay's `HOST:PORT`, which has to offer TLS, and the sender's address. For trying it out, `SMTP=log` prints each mail and counts it as sent |
@@ -84,7 +84,15 @@ A filter or a sort order can name `id`, `booking_number`, `name`, `unit`, `sente
 - a stored late flag that disagrees with the victims, the holds and the log. It goes by the stored release date and days of notice, and a past release may keep its flag after a withdrawal
 - a change to the details, dates or flag of someone who has left
 - deleting or rewording a logged notice
+- a new or changed booking number that's the same as another record's. If two writes race, this relies on both being serializable, as all of the service's are
 
 **Only tested:** signing in, reading a case's facts and saving its release date, comparing the stored deadline with today to show the flag, that valid requests are accepted and a list leaves nobody out, keeping the log of notices to the caller's units, who may see a view, that no count or refusal gives away another unit's people (apart from ids and booking numbers, as NOTES.md says), the morning's recomputation, the letter's words, that the widest filter on any field is quick, and sending, logging and retrying mail through outages and crashes, with waits that grow to a day. Generated stories of one person's case compare the lists, the mails and the flag with a plain model. `SMTP_LOGIN` and TLS are tested against a small relay in test/relay.py, but mail has never gone to a real one.
 
 **Limits of mail.** Holds are checked for the last time just before the relay is given a mail's final line, so a hold that's placed in that instant can't stop it. After a crash at that point, or if the relay doesn't confirm a mail, it's sent again, so a victim can get copies. "Sent" means that the relay accepted it, and later bounces aren't seen.
+
+**Twins that are already stored.** Earlier builds took "B-1" and "B-1 " for different booking numbers. Such records stay separate, since only a clerk can tell whether they're one person, so a hold on one doesn't stop the release of the other. Any change that leaves their numbers alone works, and a clerk can correct either number to one that's free. To find them, run this in psql once the service has started:
+
+```sql
+select array_agg(id order by id), array_agg(booking_number order by id) from inmate
+group by booking_key(booking_number) having count(*) > 1
+```

@@ -226,5 +226,36 @@ pub Migrations is db.Schema {
         end
         """,
     ).ignorable(),
+
+    // Two booking numbers are the same if their keys are. A key has a to z for A to Z, whatever the
+    // database's locale, and none of Unicode's White_Space characters.
+    //
+    // Twins that were stored earlier rule out a unique index, and a step of db_rules would have all
+    // writes to inmates take turns. The trigger holds in a race because writers are serializable.
+    db.step(
+      "refuse_twin_booking_numbers",
+      """
+        create function booking_key(number text) returns text language sql immutable
+          return translate(
+            number,
+            'ABCDEFGHIJKLMNOPQRSTUVWXYZ '
+              || U&'\\0009\\000A\\000B\\000C\\000D\\0085\\00A0\\1680\\2028\\2029\\202F\\205F\\3000'
+              || U&'\\2000\\2001\\2002\\2003\\2004\\2005\\2006\\2007\\2008\\2009\\200A',
+            'abcdefghijklmnopqrstuvwxyz');
+        create index inmate_by_booking_key on inmate (booking_key(booking_number));
+        create function refuse_twin() returns trigger language plpgsql as $$
+          begin
+            if new.booking_number is distinct from old.booking_number and exists (
+              select 1 from inmate
+              where booking_key(booking_number) = booking_key(new.booking_number) and id <> new.id)
+            then
+              raise unique_violation using constraint = 'no_new_twin';
+            end if;
+            return new;
+          end $$;
+        create trigger no_new_twin before insert or update of booking_number on inmate
+          for each row execute function refuse_twin()
+        """,
+    ),
   ]
 }

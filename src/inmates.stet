@@ -4,6 +4,7 @@ import json { Json }
 import sql { Row }
 import server/db { Tx }
 import server/http { Created }
+import server/row
 import server/verbs { Verbs }
 import ./access { Clerk, Viewer }
 import ./api { Added, Line, Unit }
@@ -25,20 +26,30 @@ data Details is Json, Row {
   sentence_days: SentenceDays,
 }
 
+// The database refuses a booking number that's the same as another record's, in any unit. Nothing
+// else that a clerk types for an inmate has to be unique.
+fn explained(take failure: error.Error) -> error.Error {
+  if failure.cause is not :duplicate(_) { return failure }
+  error.conflict("That booking number is in use.", code: "booking_number_taken")
+}
+
 fn add_inmate(clerk: Clerk, edit tx: Tx, new: Details) -> Created<Added> {
   claim if succeeds { cases.recompute returned _ }
 
   scope = clerk.scope()
 
   // The release date is a placeholder, until it's computed below.
-  added = tx.execute_one<Added>("""
+  inserted = tx.execute_one<Added>("""
     insert into {scope.inmates()}
       (booking_number, name, unit, sentence_start, sentence_days, release_date)
     values ({new.booking_number}, {new.name}, {new.unit}, {new.sentence_start},
       {new.sentence_days}, {new.sentence_start})
-    on conflict (booking_number) do nothing returning id
-    """)
-    else fail error.conflict("That booking number is in use.", code: "booking_number_taken")
+    returning id
+    """) catch e {
+    fail explained(e)
+  }
+
+  added = row.required(inserted)
   _ = cases.recompute(edit tx, scope, added.id)
   Created(added)
 }
@@ -57,6 +68,11 @@ fn edit_inmate(clerk: Clerk, edit tx: Tx, id: Int, patch: http.Patch<Details>) {
   scope = clerk.scope()
   cases.change(edit tx, scope, id, same => {
     before = error.found(same.find<Editable>(scope.inmates(), id))
-    same.save(scope.inmates(), before, Editable { id, details: patch.applied_to(before.details) })
+    after = Editable { id, details: patch.applied_to(before.details) }
+
+    // A save's failure can only be caught in a savepoint.
+    same.savepoint(nested => nested.save(scope.inmates(), before, after)) catch e {
+      fail explained(e)
+    }
   })
 }

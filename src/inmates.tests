@@ -79,6 +79,11 @@ fn correct(clerk: TestClient, id: Int, number: Str) -> Text {
 
 const taken: Str = "booking_number_taken"
 
+// A refused entry uses up an id, so ids have gaps.
+fn id_at(position: Int) -> Int {
+  admin().get("/inmates?sort=id").int_at("items.{position}.id")
+}
+
 // Every record's number, as it's shown.
 fn numbers() -> List<Text> {
   roster = admin().get("/inmates?sort=id")
@@ -93,7 +98,7 @@ test "a number that differs only in case or white space is taken, in every unit"
       expect enter(ann, twin) == taken and enter(bo, twin, unit: "D") == taken
     }
 
-    expect enter(bo, "B1", unit: "D") == "done" and correct(bo, 2, "b-1") == taken
+    expect enter(bo, "B1", unit: "D") == "done" and correct(bo, id_at(1), "b-1") == taken
     expect correct(ann, 1, "b-1") == "done"
     expect numbers() == ["b-1", "B1"]
   })
@@ -141,8 +146,7 @@ test "a number is refused exactly when another record has the same one" (typings
       holder = stored.find_where(other => plain_spelling(other) == plain_spelling(number))
       if typing.corrects is some(at) and at < stored.size {
         is_free = holder is none or holder == some(at)
-        id = admin().get("/inmates?sort=id").int_at("items.{at}.id")
-        expect correct(admin(), id, number) == if is_free { "done" } else { taken }
+        expect correct(admin(), id_at(at), number) == if is_free { "done" } else { taken }
         if is_free { stored[at] = number }
       } else {
         expect enter(admin(), number) == if holder is none { "done" } else { taken }
