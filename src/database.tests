@@ -78,6 +78,45 @@ test "the record of someone who has left can't be changed" {
   })
 }
 
+test "no statement makes a twin of a booking number" {
+  with_server(() => {
+    _ = (book_in(admin(), "Lee"), book_in(admin(), "Kim"))
+    for outcome in [
+      outcome_of("update inmate set booking_number = 'b-lee' where id = 2"),
+      outcome_of("update inmate set booking_number = 'X' || repeat(' ', id::int)"),
+      outcome_of("""
+        insert into inmate (booking_number, name, unit, sentence_start, sentence_days, release_date)
+        select 'b-lee', name, unit, sentence_start, sentence_days, release_date from inmate where id = 1
+        """),
+    ] {
+      expect outcome == "it already exists"
+    }
+  })
+}
+
+test "of all characters, a booking number's key changes only white space and A to Z" {
+  set_time_limit(120s)
+  var expected = List<List<Text?>>()
+  for code in 1..=0x10ffff {
+    char = Char.of(u32(code)) else continue
+    if char.is_space() {
+      expected.push(["{code}", ""])
+    } else if char is 'A'..='Z' {
+      expected.push(["{code}", "{char.lower_ascii()}"])
+    }
+  }
+
+  with_server(() => {
+    changed = test_db.rows("""
+      select code, booking_key(chr(code)) from generate_series(1, x'10ffff'::int) code
+      where case when code not between x'd800'::int and x'dfff'::int
+        then booking_key(chr(code)) <> chr(code) end
+      order by code
+      """)
+    expect changed == expected
+  })
+}
+
 fn leaves_flag_wrong(statement: sql.Statement) -> Bool {
   outcome_of(statement).contains("told_in_time_or_flagged")
 }

@@ -1,7 +1,12 @@
 import json
+import sql { Sql }
 import tasks
 import server/scenarios { TestClient, move_clock }
-import ./helpers { account_json, book_in, add_staff, admin, inmate_json, with_server }
+import server/test_db
+import ./helpers {
+  account_json, book_in, add_staff, admin, give_credit, inmate_json, names, put_on_hold, send_out,
+  with_server, with_upgraded_server,
+}
 
 with scenarios
 
@@ -101,6 +106,64 @@ test "a number that differs only in case or white space is taken, in every unit"
     expect enter(bo, "B1", unit: "D") == "done" and correct(bo, id_at(1), "b-1") == taken
     expect correct(ann, 1, "b-1") == "done"
     expect numbers() == ["b-1", "B1"]
+  })
+}
+
+test "a number is filtered as it was typed, and stays taken once its person has left" {
+  with_server(() => {
+    expect enter(admin(), "b 1") == "done"
+    for (number, found) in [("b 1", "Lee"), ("B1", "")] {
+      filter = "booking_number = '{number}'"
+      expect names(admin(), "/inmates?filter={filter.percent_encode()}") == found
+    }
+
+    give_credit("/inmates/1", 100)
+    expect send_out("/inmates/1", "release") == "done"
+    expect enter(admin(), "B1") == taken
+
+    kim = book_in(admin(), "Kim")
+    expect admin().patch(kim, `{"booking_number":"B1","name":"Max"}`).text_at("code") == taken
+    expect admin().get(kim).text_at("name") == "Kim" and numbers() == ["b 1", "B-Kim"]
+  })
+}
+
+const stored_twins: Sql = """
+  insert into inmate (booking_number, name, unit, sentence_start, sentence_days, release_date)
+  values ('B-1', 'Lee', 'C', '2027-03-01', 1, '2027-03-02'),
+    ('B-1 ', 'Lee', 'C', '2027-03-01', 1, '2027-03-02'),
+    ('B1', 'Kim', 'C', '2027-03-01', 1, '2027-03-02')
+  """
+
+// This is README.md's query.
+fn twins() -> List<List<Text?>> {
+  test_db.rows("""
+    select array_agg(id order by id), array_agg(booking_number order by id) from inmate
+    group by booking_key(booking_number) having count(*) > 1
+    """)
+}
+
+test "twins that an earlier build stored can be found and corrected, and never get a third" {
+  with_upgraded_server(stored_twins, () => {
+    expect numbers() == ["B-1", "B-1 ", "B1"]
+    expect twins() == [["\{1,2\}", `{B-1,"B-1 "}`]]
+    for id in [1, 2] {
+      expect admin().patch("/inmates/{id}", `{"name":"Max"}`).status() == 204
+    }
+
+    expect correct(admin(), 2, "B-1 ") == "done" and correct(admin(), 2, "b-1") == taken
+    expect enter(admin(), "b-1") == taken
+
+    expect correct(admin(), 1, "B-2") == "done" and twins().is_empty()
+    expect enter(admin(), "b-1") == taken
+  })
+}
+
+test "stored twins stay separate records, and each can leave" {
+  with_upgraded_server(stored_twins, () => {
+    _ = put_on_hold("/inmates/1")
+    for id in [1, 2] { give_credit("/inmates/{id}", 1) }
+    expect send_out("/inmates/1", "transfer") == "done"
+    expect send_out("/inmates/2", "release") == "done"
   })
 }
 
