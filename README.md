@@ -86,7 +86,7 @@ A filter or a sort order can name `id`, `booking_number`, `name`, `unit`, `sente
 - deleting or rewording a logged notice
 - a new or changed booking number that's the same as another record's. If two writes race, this relies on both being serializable, as all of the service's are
 
-**Only tested:** signing in, reading a case's facts and saving its release date, comparing the stored deadline with today to show the flag, that valid requests are accepted and a list leaves nobody out, keeping the log of notices to the caller's units, who may see a view, that no count or refusal gives away another unit's people (apart from ids and booking numbers, as NOTES.md says), the morning's recomputation, the letter's words, that the widest filter on any field is quick, and sending, logging and retrying mail through outages and crashes, with waits that grow to a day. Generated stories of one person's case compare the lists, the mails and the flag with a plain model. `SMTP_LOGIN` and TLS are tested against a small relay in test/relay.py, but mail has never gone to a real one.
+**Only tested:** signing in, reading a case's facts and saving its release date, comparing the stored deadline with today to show the flag, that valid requests are accepted and a list leaves nobody out, keeping the log of notices to the caller's units, who may see a view, that no count or refusal gives away another unit's people (apart from ids and booking numbers, as NOTES.md says), the morning's recomputation, the letter's words, that the widest filter on any field is quick, and sending, logging and retrying mail through outages, crashes and rejections after the body, with waits that grow to a day. Generated stories of one person's case compare the lists, the mails and the flag with a plain model. `SMTP_LOGIN` and TLS are tested against a small relay in test/relay.py, but mail has never gone to a real one.
 
 **Limits of mail.** Holds are checked for the last time just before the relay is given a mail's final line, so a hold that's placed in that instant can't stop it. After a crash at that point, or if the relay doesn't confirm a mail, it's sent again, so a victim can get copies. "Sent" means that the relay accepted it, and later bounces aren't seen.
 

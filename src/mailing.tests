@@ -3,8 +3,8 @@ import tasks
 import tzdata
 import server/db { Db }
 import server/scenarios {
-  PeerResponse, kill, mail_relay_address, start, becomes_true, checkpoint, consistently, day,
-  move_clock, set_peer, wait,
+  PeerResponse, kill, listen_at, mail_relay_address, start, becomes_true, checkpoint, consistently,
+  day, move_clock, set_peer, wait, write,
 }
 import server/test_db
 import ./helpers {
@@ -223,6 +223,46 @@ test "trouble that lasts costs a victim one mail a day, and they're told within 
 
     pass_days(1, :confirmed)
     expect admin().get("/notices").json_at("items.0.sent_at") != "null"
+  })
+}
+
+// The scenes' own relay can only refuse a mail before its body, so this plays one by hand. It
+// returns false if the server doesn't call within 5 seconds.
+fn reject_mail_after_body() -> Bool {
+  listen_at("relay", 2525)
+  if write("relay", "220 relay\r\n", 5s)[0].end is :refused { return false }
+  for (answer, next) in [
+    ("250-relay\r\n250 STARTTLS", "STARTTLS"),
+    ("220 go ahead", "EHLO"),
+    ("250 relay", "MAIL FROM"),
+    ("250 ok", "RCPT TO"),
+    ("250 ok", "DATA"),
+    ("354 go ahead", "\r\n.\r\n"),
+    ("554 5.7.1 message rejected", "QUIT"),
+  ] {
+    expect write("relay", "{answer}\r\n", 5s)[0].body.contains(next)
+  }
+
+  true
+}
+
+test "a mail that's rejected after its body is logged once a try, with waits that grow to a day" {
+  with_server(() => {
+    kill()
+    start(["SMTP=127.0.0.1:2525"])
+    listen_at("relay", 2525)
+    lee = book_in(admin(), "Lee", days: 35)
+    _ = add_victim(lee, "vi")
+    expect reject_mail_after_body()
+
+    for retries, pause in [5m, 30m, 1h, 2h, 4h, 8h, 16h, 24h, 24h, 24h] {
+      expect has_failure(lee, "not_delivered")
+      move_clock(pause - 15s)
+      expect not reject_mail_after_body()
+      move_clock(15s)
+      expect reject_mail_after_body()
+      expect test_db.rows("select count(*), count(sent_at) from notice") == [["{retries + 2}", "0"]]
+    }
   })
 }
 
