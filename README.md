@@ -11,7 +11,7 @@ Build it with `stet build`, which writes tmp/main. Any number of copies can shar
 | `ADMIN_TOKEN` | The first admin's token, of 16 bytes or more |
 | `TIME_ZONE` | The office's zone, such as `America/Chicago` |
 | `SMTP`, `MAIL_FROM` | The relay's `HOST:PORT`, which has to offer TLS, and the sender's address. For trying it out, `SMTP=log` prints each mail and counts it as sent |
-| `SMTP_LOGIN` | `user:password@HOST`, if the relay needs it |
+| `SMTP_LOGIN` | `user:password@HOST`, if the relay needs it. Take care: a wrong password is tried for every waiting victim, every 5 minutes, which may lock the account |
 | `NOTICE_DAYS` | The required days of notice, from 1 to 365. The default is 30 |
 | `HOST`, `PORT`, `HOSTS` | Where it listens, by default 127.0.0.1:8080, and the names that it answers to |
 
