@@ -101,7 +101,6 @@ proof fn earned_by(credits: [Credit], in_order: [Credit], count: Int, day: Int) 
   prove days_earned(credits, day) == days_earned(in_order, day)
   prove days_earned(in_order, day)
     == days_earned(in_order[..count], day) + days_earned(in_order[count..], day)
-  prove days_earned(in_order[count..], day) == 0
 }
 
 // The end date, if the credit stays at `earned` from the day `reached` on.
