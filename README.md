@@ -3,7 +3,7 @@
 An HTTP service on Postgres for a county records office. Staff enter sentences, credits, outside holds and victims, and save named views of who is leaving. Each morning the service recomputes the release dates. It mails victims ahead of each release, logs those mails, and flags a release whose notice is late. A person with an active hold is listed for transfer instead. NOTES.md has the rules and the open questions.
 
 ## Running it
-Build it with `stet build`, which writes tmp/main. Any number of copies can share a database.
+Build it with `stet build`, which writes tmp/main. Any number of copies can share a database. Upgrade them together, since a build from before release dates looked ahead would put its own dates back, and mail them.
 
 | Setting | |
 |-|-|
@@ -86,7 +86,7 @@ A filter or a sort order can name `id`, `booking_number`, `name`, `unit`, `sente
 - deleting or rewording a logged notice
 - a new or changed booking number that's the same as another record's. If two writes race, this relies on both being serializable, as all of the service's are
 
-**Only tested:** signing in, reading a case's facts and saving its release date, comparing the stored deadline with today to show the flag, that valid requests are accepted and a list leaves nobody out, keeping the log of notices to the caller's units, who may see a view, that no count or refusal gives away another unit's people (apart from ids and booking numbers, as NOTES.md says), the morning's recomputation, the letter's words, that the widest filter on any field is quick, and sending, logging and retrying mail through outages, crashes and rejections after the body, with waits that grow to a day. Generated stories of one person's case compare the lists, the mails and the flag with a plain model. `SMTP_LOGIN` and TLS are tested against a small relay in test/relay.py, but mail has never gone to a real one.
+**Only tested:** signing in, reading a case's facts and saving its release date, comparing the stored deadline with today to show the flag, that valid requests are accepted and a list leaves nobody out, keeping the log of notices to the caller's units, who may see a view, that no count or refusal gives away another unit's people (apart from ids and booking numbers, as NOTES.md says), the morning's recomputation, which booking numbers are the same and that only one of two racing clerks gets a number, the letter's words, that the widest filter on any field is quick, and sending, logging and retrying mail through outages, crashes and rejections after the body, with waits that grow to a day. Generated stories of one person's case compare the lists, the mails and the flag with a plain model. `SMTP_LOGIN` and TLS are tested against a small relay in test/relay.py, but mail has never gone to a real one.
 
 **Limits of mail.** Holds are checked for the last time just before the relay is given a mail's final line, so a hold that's placed in that instant can't stop it. After a crash at that point, or if the relay doesn't confirm a mail, it's sent again, so a victim can get copies. "Sent" means that the relay accepted it, and later bounces aren't seen.
 
