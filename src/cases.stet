@@ -30,7 +30,13 @@ pub data Inmate is Row {
 
 // A victim who hasn't withdrawn. `retry_at` is set if the last attempt to mail them failed, was cut
 // short, or is a repeat that hasn't been confirmed yet.
-pub data Victim { id: Int, name: Text, email: Text, last_notice: Notice?, retry_at: Moment? = none }
+pub data Victim {
+  id: Int,
+  name: Text,
+  email: Text?,
+  last_notice: Notice?,
+  retry_at: Moment? = none,
+}
 
 // A case as it stands `today`. Its inmate's row is locked.
 pub data Case {
@@ -52,14 +58,16 @@ pub fn Case.release(self) -> Release? {
   Release { date: @inmate.release_date, notice_days: @notice_days }
 }
 
-// Returns the day from which the victim is owed a mail, or none if there's nothing to tell them.
+// Returns the day from which the victim is owed a mail, or none if there's nothing to tell them, or
+// no email to send it to.
 pub fn Case.mail_day(self, victim: Victim) -> Date? {
-  claim if @release() is some(release) {
+  claim if @release() is some(release) and victim.email is not none {
     result == release.mail_day(victim.last_notice, @today)
   } else {
     result is none
   }
 
+  if victim.email is none { return none }
   (try @release()).mail_day(victim.last_notice, @today)
 }
 
@@ -179,7 +187,7 @@ fn custody_of(edit tx: Tx, scope: Scope, inmate: Inmate) -> Custody {
 data VictimRow is Row {
   id: Int,
   name: Text,
-  email: Text,
+  email: Text?,
   retry_at: Moment?,
   release_date: Date?,  // This and `sent_on` are their last notice's.
   sent_on: Date?,

@@ -257,5 +257,17 @@ pub Migrations is db.Schema {
           for each row execute function refuse_twin()
         """,
     ),
+
+    // An older build can't read a victim who has no email, so it mustn't start.
+    db.step(
+      "add_phones_and_addresses",
+      """
+        alter table victim
+          alter column email drop not null,
+          add column phone text,
+          add column address text,
+          add constraint victim_can_be_reached check (num_nonnulls(email, phone, address) > 0)
+        """,
+    ).block_rollback(),
   ]
 }

@@ -109,6 +109,12 @@ pub fn add_victim(inmate: Str, name: Str) -> Text {
   "{inmate}/victims/{admin().post("{inmate}/victims", body).int_at("id")}"
 }
 
+// Registers a victim who has only a phone, and returns their path.
+pub fn add_phone_victim(inmate: Str, name: Str) -> Text {
+  body = json.object().put("name", name).put("phone", "555-0100").finish()
+  "{inmate}/victims/{admin().post("{inmate}/victims", body).int_at("id")}"
+}
+
 pub fn is_late(inmate: Str) -> Bool { admin().get(inmate).json_at("notice_late") == "true" }
 
 // The text of each mail that has reached NAME@example.org.

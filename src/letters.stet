@@ -14,7 +14,7 @@ pub fn owed_to(case: Case, victim: Victim) -> Letter? {
   claim if result is some(letter) {
     letter.inmate_id == case.inmate.id
       and letter.victim_id == victim.id
-      and letter.email == victim.email
+      and victim.email == some(letter.email)
       and letter.release_date == case.inmate.release_date
   }
 
@@ -27,7 +27,7 @@ pub fn owed_to(case: Case, victim: Victim) -> Letter? {
   Letter {
     inmate_id: case.inmate.id,
     victim_id: victim.id,
-    email: victim.email,
+    email: try victim.email,
     release_date: case.inmate.release_date,
     text: text_for(case, victim),
   }

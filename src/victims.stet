@@ -23,7 +23,11 @@ const max_per_inmate = 1_000
 
 type Email = Text where smtp.Address.parse(it) is not none, "must be an email address"
 
-data NewVictim is Json { name: Line, email: Email }
+data NewVictim { name: Line, email: Email? = none, phone: Line? = none, address: Line? = none }
+  where email is not none or phone is not none or address is not none,
+    "must have an email, a phone or an address"
+
+NewVictim is Json
 
 fn register_victim(clerk: Clerk, edit tx: Tx, id: Int, new: NewVictim) -> Created<Added> {
   cases.change(edit tx, clerk.scope(), id, same => {
@@ -37,8 +41,10 @@ fn register_victim(clerk: Clerk, edit tx: Tx, id: Int, new: NewVictim) -> Create
     }
 
     api.created(same.execute_one<Added>("""
-      insert into {victims} (name, email, registered_on, registered_by)
-      values ({new.name}, {new.email}, {office.today()}, {clerk.account.id}) returning id
+      insert into {victims} (name, email, phone, address, registered_on, registered_by)
+      values ({new.name}, {new.email}, {new.phone}, {new.address}, {office.today()},
+        {clerk.account.id})
+      returning id
       """))
   })
 }
@@ -46,7 +52,9 @@ fn register_victim(clerk: Clerk, edit tx: Tx, id: Int, new: NewVictim) -> Create
 data ListedVictim is Row {
   id: Int,
   name: Text,
-  email: Text,
+  email: Text?,
+  phone: Text?,
+  address: Text?,
   registered_on: Date,
   registered_by: Int,
   withdrawn_on: Date?,

@@ -1,7 +1,8 @@
-import server/scenarios { becomes_true, day, kill, move_clock, start }
+import json
+import server/scenarios { becomes_true, checkpoint, day, kill, move_clock, start, wait }
 import ./helpers {
-  add_staff, add_victim, admin, book_in, give_credit, is_late, lift, names, put_on_hold, save_view,
-  with_server,
+  add_phone_victim, add_staff, add_victim, admin, book_in, give_credit, is_late, lift, names,
+  put_on_hold, save_view, wait_for_mail, with_server,
 }
 
 with scenarios
@@ -67,6 +68,54 @@ test "an address has to be valid, and is registered once" {
     }
 
     expect admin().post("{lee}/victims", `{"name":"V","email":"VI@example.org"}`).status() == 409
+  })
+}
+
+test "a victim needs an email, a phone or an address, and may share the last two" {
+  with_server(() => {
+    victims = "{book_in(admin(), "Lee")}/victims"
+    for body in [`{"name":"V"}`, `{"name":"V","email":null,"phone":null,"address":null}`] {
+      expect admin().post(victims, body).status() == 400
+    }
+
+    for field in ["phone", "address"] {
+      longest = "é".repeat(200)
+      for text in ["", " ", "1\n2", "{longest}é", longest, longest] {
+        reply = admin().post(victims, json.object().put("name", "V").put(field, text).finish())
+        expect reply.status() == if text == longest { 201 } else { 400 }
+      }
+    }
+  })
+}
+
+test "the list of victims has each way to reach them, or null" {
+  with_server(() => {
+    lee = book_in(admin(), "Lee")
+    _ = admin().post("{lee}/victims", `{"name":"Pat","address":"1 Elm St"}`)
+    _ = admin().post("{lee}/victims", `{"name":"Vi","email":"vi@example.org","phone":"555-0100"}`)
+    listed = admin().get("{lee}/victims")
+    for (field, pats, vis) in [
+      ("email", "null", `"vi@example.org"`),
+      ("phone", "null", `"555-0100"`),
+      ("address", `"1 Elm St"`, "null"),
+    ] {
+      expect listed.json_at("items.0.{field}") == pats and listed.json_at("items.1.{field}") == vis
+    }
+  })
+}
+
+test "a victim with no email is never mailed, holds up nobody's mail, and counts for the flag" {
+  with_server(() => {
+    (since, lee) = (checkpoint(), book_in(admin(), "Lee", days: 30))
+    _ = add_phone_victim(lee, "pat")
+    expect names(admin(), "/releases?filter=notice_requested") == "Lee"
+    _ = add_victim(lee, "vi")
+    wait_for_mail(since, "vi", "March 31")
+
+    move_clock(day)
+    wait(3s)
+    expect is_late(lee) and since.outgoing_calls("MAIL").size == 1
+    expect admin().get("{lee}/victims").json_at("items.0.mail_failure") == "null"
   })
 }
 
