@@ -269,5 +269,23 @@ pub Migrations is db.Schema {
           add constraint victim_can_be_reached check (num_nonnulls(email, phone, address) > 0)
         """,
     ).block_rollback(),
+
+    // The log also holds the contacts that clerks record. One that didn't reach its victim is a
+    // try, which has `tried_on` in place of `sent_on`, and isn't a notice.
+    db.step(
+      "add_contacts",
+      """
+        alter table notice
+          alter column email drop not null,
+          add column method text not null default 'email'
+            check (method in ('email', 'phone', 'post', 'in_person')),
+          add column recorded_by bigint references account,
+          add column tried_on date,
+          add constraint mail_or_contact check (case method
+            when 'email' then email is not null and recorded_by is null and tried_on is null
+            else email is null and recorded_by is not null and num_nonnulls(sent_on, tried_on) = 1
+          end)
+        """,
+    ),
   ]
 }

@@ -5,7 +5,8 @@ import server/db { Db }
 import server/scenarios { checkpoint }
 import server/test_db
 import ./helpers {
-  add_victim, admin, book_in, give_credit, lift, put_on_hold, wait_for_mail, with_server,
+  add_phone_victim, add_victim, admin, book_in, give_credit, lift, put_on_hold, wait_for_mail,
+  with_server,
 }
 
 with scenarios
@@ -184,5 +185,32 @@ test "the log can't be altered, or have a new notice about a held person" {
       .contains("notice_is_only_confirmed")
     _ = put_on_hold(lee)
     expect log_again().contains("no_notice_on_hold")
+  })
+}
+
+test "a logged contact can't be altered, and a mail can't become one" {
+  with_server(() => {
+    _ = add_phone_victim(book_in(admin(), "Lee", days: 20), "pat")
+    expect outcome_of("""
+      insert into notice (inmate_id, victim_id, method, recorded_by, release_date, body, tried_on)
+      values (1, 1, 'phone', 1, '2027-03-21', 'no answer', '2027-03-01')
+      """)
+      == "saved"
+    expect outcome_of("delete from notice").contains("notice_is_kept")
+    for outcome in [
+      outcome_of("update notice set tried_on = null, sent_at = now(), sent_on = tried_on"),
+      outcome_of("update notice set tried_on = tried_on - 1"),
+      outcome_of("update notice set method = 'post'"),
+    ] {
+      expect outcome.contains("notice_is_only_confirmed")
+    }
+
+    expect outcome_of("""
+      insert into notice (inmate_id, victim_id, email, release_date, body, logged_at)
+      values (1, 1, 'pat@example.org', '2027-03-21', 'never confirmed', now() + interval '1 second')
+      """)
+      == "saved"
+    expect outcome_of("update notice set method = 'phone', recorded_by = 1 where id = 2")
+      == "a value is invalid"
   })
 }

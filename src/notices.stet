@@ -10,12 +10,18 @@ import ./api { Paging }
 
 pub fn add_routes(edit router: http.Router<Text>) { router.query("GET /notices", list_notices) }
 
-// `sent_at` and `sent_on` are null if the relay never confirmed the mail. There's no `id`, whose
-// gaps would count other units' notices.
+type Method = email | phone | post | in_person
+Method is Json
+Method is Row
+
+// `sent_at` and `sent_on` are null for a try, or if the relay never confirmed the mail. There's no
+// `id`, whose gaps would count other units' notices.
 data LoggedNotice is Row {
   inmate_id: Int,
   victim_id: Int,
-  email: Text,
+  method: Method,
+  email: Text?,
+  recorded_by: Int?,
   release_date: Date,
   body: Text,
   logged_at: Moment,

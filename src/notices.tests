@@ -20,6 +20,7 @@ test "the log has each notice as it was sent, newest first, for the unit's clerk
     expect log.text_at("items.1.release_date") == "2027-03-31"
     expect log.text_at("items.1.sent_on") == "2027-03-01"
     expect log.text_at("items.1.body").contains("Lee (booking number B-Lee)")
+    expect log.text_at("items.1.method") == "email" and log.json_at("items.1.recorded_by") == "null"
 
     about_lee = "/notices?inmate_id={admin().get(lee).int_at("id")}"
     expect admin().get(about_lee).int_at("items.size") == 1
