@@ -34,7 +34,7 @@ pub data Victim {
   id: Int,
   name: Text,
   email: Text?,
-  last_notice: Notice?,
+  notices: List<Notice>,
   retry_at: Moment? = none,
 }
 
@@ -62,13 +62,13 @@ pub fn Case.release(self) -> Release? {
 // no email to send it to.
 pub fn Case.mail_day(self, victim: Victim) -> Date? {
   claim if @release() is some(release) and victim.email is not none {
-    result == release.mail_day(victim.last_notice, @today)
+    result == release.owed_from(victim.notices, @today)
   } else {
     result is none
   }
 
   if victim.email is none { return none }
-  (try @release()).mail_day(victim.last_notice, @today)
+  (try @release()).owed_from(victim.notices, @today)
 }
 
 // Returns when the victim may next be mailed, where `local` is the office's zone.
@@ -108,12 +108,12 @@ fn Case.late_after(self) -> Date? {
   claim (result is none)
     == (@release() is none
       or (@release() is some(release)
-        and every victim in @victims { timing.is_timely(victim.last_notice, release) }))
+        and every victim in @victims { timing.is_timely(victim.notices, release) }))
   claim if result is some(day) {
     day.day_number() == @inmate.release_date.day_number() - @notice_days
   }
 
-  (try @release()).late_after(@victims.map(victim => victim.last_notice))
+  (try @release()).late_after(@victims.map(victim => victim.notices))
 }
 
 // Someone outside the scope gets 404, as if they didn't exist, since the SQL leaves them out.
@@ -184,32 +184,31 @@ fn custody_of(edit tx: Tx, scope: Scope, inmate: Inmate) -> Custody {
   }
 }
 
-data VictimRow is Row {
-  id: Int,
-  name: Text,
-  email: Text?,
-  retry_at: Moment?,
-  release_date: Date?,  // This and `sent_on` are their last notice's.
-  sent_on: Date?,
-}
+data VictimRow is Row { id: Int, name: Text, email: Text?, retry_at: Moment? }
+data NoticeRow is Row { victim_id: Int, release_date: Date, sent_on: Date? }
 
 fn victims_of(edit tx: Tx, scope: Scope, id: Int) -> List<Victim> {
   rows = tx.all<VictimRow>("""
-    select victim.id, victim.name, victim.email, victim.retry_at, latest.release_date, latest.sent_on
-    from {scope.victims_of(id)} victim
-    left join lateral (
-      select release_date, sent_on from {scope.notices_of(id)} notice
-      where notice.victim_id = victim.id order by notice.id desc limit 1) latest on true
-    where victim.withdrawn_on is null order by victim.id
+    select id, name, email, retry_at from {scope.victims_of(id)}
+    where withdrawn_on is null order by id
     """)
+  if rows.is_empty() { return [] }
+
+  logged = tx.all<NoticeRow>("""
+    select victim_id, release_date, sent_on from {scope.notices_of(id)}
+    where tried_on is null order by id
+    """)
+  var by_victim = Map<Int, List<Notice>>()
+  for row in logged {
+    notice = Notice { release_date: row.release_date, sent_on: row.sent_on }
+    by_victim.get_or_insert(row.victim_id, []).push(notice)
+  }
+
   rows.map(row => Victim {
     id: row.id,
     name: row.name,
     email: row.email,
-    last_notice: row.release_date.map(release_date => Notice {
-      release_date,
-      sent_on: row.sent_on,
-    }),
+    notices: by_victim.swap_remove(row.id) else [],
     retry_at: row.retry_at,
   })
 }

@@ -287,5 +287,44 @@ pub Migrations is db.Schema {
           end)
         """,
     ),
+
+    // The flag went by each victim's last notice, and now goes by the earliest that still counts.
+    // That can only clear one.
+    db_rules.drop("told_in_time_or_flagged"),
+    db.step(
+      "flag_by_earliest_notice",
+      """
+        update inmate set late_after = null
+        where status = 'in_custody' and late_after is not null and not exists (
+          select 1 from victim
+          where victim.inmate_id = inmate.id and victim.withdrawn_on is null and not exists (
+            select 1 from notice told
+            where told.victim_id = victim.id and told.sent_on <= inmate.late_after and told.id > (
+              select coalesce(max(other.id), 0) from notice other
+              where other.victim_id = victim.id and other.release_date <> inmate.release_date)))
+        """,
+    ),
+    db_rules.always(
+      "knew_in_time_or_flagged",
+      "inmate",
+      """
+        case
+          when exists (select 1 from hold where inmate_id = inmate.id and lifted_on is null)
+            then late_after is null
+          when exists (
+            select 1 from victim
+            where victim.inmate_id = inmate.id and victim.withdrawn_on is null and not exists (
+              select 1 from notice told
+              where told.inmate_id = inmate.id and told.victim_id = victim.id
+                and inmate.release_date - told.sent_on >= inmate.notice_days
+                and told.id > (
+                  select coalesce(max(other.id), 0) from notice other
+                  where other.inmate_id = inmate.id and other.victim_id = victim.id
+                    and other.tried_on is null and other.release_date <> inmate.release_date)))
+            then release_date - late_after = notice_days
+          else late_after is null or status <> 'in_custody'
+        end
+        """,
+    ),
   ]
 }

@@ -5,8 +5,8 @@ import server/db { Db }
 import server/scenarios { checkpoint }
 import server/test_db
 import ./helpers {
-  add_phone_victim, add_victim, admin, book_in, give_credit, lift, put_on_hold, wait_for_mail,
-  with_server,
+  add_phone_victim, add_victim, admin, book_in, give_credit, is_late, lift, put_on_hold,
+  wait_for_mail, with_server, with_upgraded_server,
 }
 
 with scenarios
@@ -119,7 +119,7 @@ test "of all characters, a booking number's key changes only white space and A t
 }
 
 fn leaves_flag_wrong(statement: sql.Statement) -> Bool {
-  outcome_of(statement).contains("told_in_time_or_flagged")
+  outcome_of(statement).contains("knew_in_time_or_flagged")
 }
 
 test "a write that makes a release late isn't saved without the flag" {
@@ -137,8 +137,13 @@ test "a write that makes a release late isn't saved without the flag" {
     expect leaves_flag_wrong("update inmate set notice_days = null")
     expect leaves_flag_wrong("""
       insert into notice (inmate_id, victim_id, email, release_date, body)
+      values (1, 1, 'vi@example.org', '2027-04-01', 'never confirmed')
+      """)
+    expect outcome_of("""
+      insert into notice (inmate_id, victim_id, email, release_date, body)
       values (1, 1, 'vi@example.org', '2027-03-31', 'never confirmed')
       """)
+      == "saved"
     expect outcome_of("update inmate set notice_days = 31, late_after = '2027-02-28'") == "saved"
   })
 }
@@ -160,6 +165,30 @@ test "a flag can't be dropped, put off, or left on a release that isn't late" {
       """)
     _ = put_on_hold(lee)
     expect leaves_flag_wrong("update hold set lifted_on = placed_on, lifted_by = 1")
+  })
+}
+
+// Each victim was mailed in time, and then again with no answer from the relay. Kim's second mail
+// had another date.
+const flagged_by_last_notice: Sql = """
+  with people as (
+    insert into inmate
+      (booking_number, name, unit, sentence_start, sentence_days, release_date, notice_days, late_after)
+    values ('B-1', 'Lee', 'C', '2027-02-01', 40, '2027-03-13', 30, '2027-02-11'),
+      ('B-2', 'Kim', 'C', '2027-02-01', 40, '2027-03-13', 30, '2027-02-11')),
+  victims as (
+    insert into victim (inmate_id, name, email, registered_on, registered_by)
+    values (1, 'vi', 'vi@example.org', '2027-02-01', 1), (2, 'wu', 'wu@example.org', '2027-02-01', 1))
+  insert into notice (inmate_id, victim_id, email, release_date, body, logged_at, sent_at, sent_on)
+  values (1, 1, 'vi@example.org', '2027-03-13', '', '2027-02-04 12:00Z', '2027-02-04 12:00Z', '2027-02-04'),
+    (1, 1, 'vi@example.org', '2027-03-13', '', '2027-02-05 12:00Z', null, null),
+    (2, 2, 'wu@example.org', '2027-03-13', '', '2027-02-04 12:00Z', '2027-02-04 12:00Z', '2027-02-04'),
+    (2, 2, 'wu@example.org', '2027-03-14', '', '2027-02-05 12:00Z', null, null)
+  """
+
+test "a flag that an earlier build set is cleared if only a repeat was unconfirmed" {
+  with_upgraded_server(flagged_by_last_notice, () => {
+    expect not is_late("/inmates/1") and is_late("/inmates/2")
   })
 }
 

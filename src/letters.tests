@@ -6,7 +6,7 @@ import ./sentences { Sentence }
 fn date(text: Str) -> Date { Date.parse(text) else panic("not a date") }
 
 fn vi() -> Victim {
-  Victim { id: 7, name: "Vi", email: "vi@example.org", last_notice: none }
+  Victim { id: 7, name: "Vi", email: "vi@example.org", notices: [] }
 }
 
 // Lee is due for release on 30 April, with 30 days of notice required.
