@@ -2,7 +2,7 @@ import tasks
 import server/scenarios { becomes_true, checkpoint, day, kill, move_clock, start, wait }
 import ./helpers {
   add_staff, add_victim, admin, book_in, date_of, give_credit, is_late, lift, mails, names,
-  names_day, put_on_hold, send_out, with_server, with_upgraded_server,
+  names_day, pass, put_on_hold, send_out, with_server, with_upgraded_server,
 }
 
 with scenarios
@@ -85,11 +85,6 @@ fn from_noon(scene: fn()) {
     move_clock(9h)
     scene()
   })
-}
-
-fn pass(days: Int) {
-  move_clock(day * days)
-  wait(3s)
 }
 
 test "a credit that's dated ahead sets the date at once, and the victim is warned in time" {

@@ -5,7 +5,9 @@ import sql
 import time { Date }
 import zone
 import server/db { Schema }
-import server/scenarios { Checkpoint, TestClient, as_user, becomes_true, mail_relay_address, wait }
+import server/scenarios {
+  Checkpoint, TestClient, as_user, becomes_true, day, mail_relay_address, move_clock, wait,
+}
 import server/test_db
 import ./database
 import ./main
@@ -113,6 +115,27 @@ pub fn add_victim(inmate: Str, name: Str) -> Text {
 pub fn add_phone_victim(inmate: Str, name: Str) -> Text {
   body = json.object().put("name", name).put("phone", "555-0100").finish()
   "{inmate}/victims/{admin().post("{inmate}/victims", body).int_at("id")}"
+}
+
+pub fn contact_json(release_day: Int, reached: Bool = true, method: Str = "phone") -> Text {
+  json.object()
+    .put("method", method)
+    .put("release_date", "{date_of(release_day)}")
+    .put("reached", reached)
+    .put("note", "a clerk's note")
+    .finish()
+}
+
+// Records a contact with the victim at this path. Returns the refusal's code, or "done".
+pub fn contact(victim: Str, release_day: Int, reached: Bool = true, method: Str = "phone") -> Text {
+  reply = admin().post("{victim}/notices", contact_json(release_day, reached, method))
+  if reply.status() == 204 { "done" } else { reply.text_at("code") }
+}
+
+// Moves the clock on, and lets the jobs run.
+pub fn pass(days: Int) {
+  move_clock(day * days)
+  wait(3s)
 }
 
 pub fn is_late(inmate: Str) -> Bool { admin().get(inmate).json_at("notice_late") == "true" }

@@ -140,12 +140,14 @@ fn log_if_still_owed(edit tx: Tx, letter: Letter) -> Int? {
   })
 }
 
-// This is saved with the notice, so it holds even if the attempt is cut short.
+// This is saved with the notice, so it holds even if the attempt is cut short. Only mails count,
+// since a contact says nothing of the relay.
 fn put_off_next_repeat(edit tx: Tx, scope: access.Scope, letter: Letter) {
-  notices = scope.notices_of(letter.inmate_id).where("victim_id = {letter.victim_id}")
+  mails =
+    scope.notices_of(letter.inmate_id).where("victim_id = {letter.victim_id} and method = 'email'")
   unconfirmed = row.required(tx.one<Int>("""
-    select count(*) from {notices}
-    where id > (select coalesce(max(id), 0) from {notices} sent where sent.sent_at is not null)
+    select count(*) from {mails}
+    where id > (select coalesce(max(id), 0) from {mails} sent where sent.sent_at is not null)
     """))
   if unconfirmed == 0 { return }
   tx.must_change("""

@@ -8,8 +8,8 @@ import server/scenarios {
 }
 import server/test_db
 import ./helpers {
-  add_victim, admin, book_in, give_credit, is_late, lift, mails, put_on_hold, wait_for_mail,
-  with_server,
+  add_victim, admin, book_in, contact, give_credit, is_late, lift, mails, put_on_hold,
+  wait_for_mail, with_server,
 }
 
 with scenarios
@@ -266,6 +266,29 @@ test "a mail that's rejected after its body is logged once a try, with waits tha
   })
 }
 
+test "neither a try nor a call changes the waits between failed mails" {
+  with_server(() => {
+    kill()
+    start(["SMTP=127.0.0.1:2525"])
+    listen_at("relay", 2525)
+    lee = book_in(admin(), "Lee", days: 35)
+    vi = add_victim(lee, "vi")
+    expect reject_mail_after_body()
+
+    // After each call, a credit leaves the victim owed a mail again.
+    for credits, pause in [5m, 30m, 1h, 2h] {
+      expect has_failure(lee, "not_delivered")
+      for reached in [false, false, true] { expect contact(vi, 35 - credits, reached) == "done" }
+      expect admin().get("{lee}/victims").text_at("items.0.mail_failure") == "not_delivered"
+      give_credit(lee, 1)
+      move_clock(pause - 15s)
+      expect not reject_mail_after_body()
+      move_clock(15s)
+      expect reject_mail_after_body()
+    }
+  })
+}
+
 test "a wrong date that may have arrived is corrected, even back to the first one" {
   with_server(() => {
     (since, lee) = (checkpoint(), book_in(admin(), "Lee", days: 35))
@@ -296,7 +319,7 @@ fn test_mailer() -> Mailer {
 
 // The test sends the letter itself, so that it can change the case after the letter was written.
 test "a letter is dropped if its case changes before the relay takes it" {
-  change = each("nothing", "hold", "withdrawal", "credit")
+  change = each("nothing", "hold", "withdrawal", "credit", "call")
   with_server(() => {
     (since, lee) = (checkpoint(), book_in(admin(), "Lee", days: 30))
     set_peer("smtp", :down)
@@ -313,6 +336,7 @@ test "a letter is dropped if its case changes before the relay takes it" {
         "hold" => _ = put_on_hold(lee)
         "withdrawal" => _ = admin().post("{victim}/withdraw", "")
         "credit" => give_credit(lee, 1)
+        "call" => expect contact(victim, 30) == "done"
         else => {}
       }
 
@@ -322,7 +346,8 @@ test "a letter is dropped if its case changes before the relay takes it" {
 
     expected = if change == "nothing" { 1 } else { 0 }
     expect mails(since, "vi").size == expected
-    expect admin().get("/notices").int_at("items.size") == expected
+    logged = if change == "call" { 1 } else { expected }
+    expect admin().get("/notices").int_at("items.size") == logged
   })
 }
 

@@ -1,4 +1,6 @@
-// The log of notices. Only clerks see it, since it says who the victims are.
+// The log of notices, and the contacts that clerks record in it. Only clerks see it, since it says
+// who the victims are.
+import error
 import json { Json }
 import sql { Row }
 import time { Date }
@@ -6,9 +8,14 @@ import server/db { Page, Tx }
 import server/http
 import server/verbs { Verbs }
 import ./access { Clerk }
-import ./api { Paging }
+import ./api { Line, Paging }
+import ./cases
+import ./office
 
-pub fn add_routes(edit router: http.Router<Text>) { router.query("GET /notices", list_notices) }
+pub fn add_routes(edit router: http.Router<Text>) {
+  router.query("GET /notices", list_notices)
+  router.change("POST /inmates/:id/victims/:victim_id/notices", record_contact)
+}
 
 type Method = email | phone | post | in_person
 Method is Json
@@ -42,4 +49,42 @@ fn list_notices(
   var rows = clerk.scope().notices().read_only()
   if filter.inmate_id is some(id) { rows = rows.where("inmate_id = {id}") }
   tx.page<LoggedNotice>(rows, "logged_at desc, victim_id desc", paging.page())
+}
+
+type ContactMethod = Method where it != :email, "must be phone, post or in_person"
+
+data Contact is Json { method: ContactMethod, release_date: Date, reached: Bool, note: Line }
+
+// This works on a closed case too, since a notice is still owed after a release.
+fn record_contact(clerk: Clerk, edit tx: Tx, id: Int, victim_id: Int, contact: Contact) {
+  scope = clerk.scope()
+  cases.amend(edit tx, scope, id, (same, inmate) => {
+    has_withdrawn = error.found(same.one<Bool>("""
+      select withdrawn_on is not null from {scope.victims_of(id)} where id = {victim_id}
+      """))
+    release = cases.current(edit same, scope, inmate).release()
+      else fail error.conflict("Another agency has a hold on this person.", code: "held")
+    if has_withdrawn {
+      fail error.conflict("That victim has withdrawn.", code: "already_withdrawn")
+    }
+
+    if contact.release_date != release.date {
+      fail error.conflict("That isn't this person's release date.", code: "date_changed")
+    }
+
+    now = Clock.now()
+    sent_at: Moment? = if contact.reached { now } else { none }
+    tried_on: Date? = if contact.reached { none } else { office.date_of(now) }
+
+    // The log is paged by time and victim, so a victim's entries mustn't share an instant.
+    log = scope.notices_of(id)
+    same.execute("""
+      insert into {log}
+        (victim_id, method, recorded_by, release_date, body, sent_at, sent_on, tried_on, logged_at)
+      values ({victim_id}, {contact.method}, {clerk.account.id}, {release.date}, {contact.note},
+        {sent_at}, {sent_at.map(at => office.date_of(at))}, {tried_on},
+        (select greatest(now(), max(earlier.logged_at) + interval '1 microsecond')
+          from {log} earlier where earlier.victim_id = {victim_id}))
+      """)
+  })
 }

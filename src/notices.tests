@@ -1,5 +1,9 @@
-import server/scenarios { checkpoint }
-import ./helpers { add_staff, add_victim, admin, book_in, wait_for_mail, with_server }
+import tasks
+import server/scenarios { checkpoint, move_clock }
+import ./helpers {
+  add_phone_victim, add_staff, add_victim, admin, book_in, contact, contact_json, give_credit,
+  is_late, mails, names_day, pass, put_on_hold, wait_for_mail, with_server,
+}
 
 with scenarios
 
@@ -29,5 +33,125 @@ test "the log has each notice as it was sent, newest first, for the unit's clerk
     expect ann.get("/notices").int_at("items.size") == 1 and not ann.get("/notices").contains("Lee")
     expect ann.get(about_lee).int_at("items.size") == 0
     expect add_staff("bo", "viewer", ["C"]).get("/notices").status() == 403
+  })
+}
+
+fn log_size() -> Int { admin().get("/notices").int_at("items.size") }
+
+test "a contact is logged with its method, its note and its clerk, and dated by the office's clock" {
+  (method, reached) = (each("phone", "post", "in_person"), each(true, false))
+  with_server(() => {
+    ann = add_staff("ann", "clerk", ["C"])
+    pat = add_phone_victim(book_in(ann, "Lee"), "pat")
+    move_clock(20h)  // 23:00 in Chicago, and the next day in UTC
+    expect ann.post("{pat}/notices", contact_json(100, reached, method)).status() == 204
+
+    log = ann.get("/notices")
+    expect log.text_at("items.0.method") == method and log.json_at("items.0.email") == "null"
+    expect log.text_at("items.0.body") == "a clerk's note"
+    expect log.text_at("items.0.release_date") == "2027-06-09"
+    expect log.int_at("items.0.recorded_by") == ann.get("/me").int_at("id")
+    expect (log.json_at("items.0.sent_at") != "null") == reached
+    expect log.json_at("items.0.sent_on") == if reached { `"2027-03-01"` } else { "null" }
+  })
+}
+
+test "a contact can't be a mail, be backdated, or leave anything out" {
+  with_server(() => {
+    (pat, good) = (add_phone_victim(book_in(admin(), "Lee"), "pat"), contact_json(100))
+    for body in [
+      contact_json(100, method: "email"),
+      contact_json(100, method: "fax"),
+      good.replace(`"note"`, `"sent_on":"2027-02-01","note"`),
+      good.replace(`"reached":true,`, ""),
+      good.replace(`,"note":"a clerk's note"`, ""),
+      good.replace("clerk's", `two\nline`),
+    ] {
+      expect admin().post("{pat}/notices", body).status() == 400
+    }
+
+    expect log_size() == 0
+  })
+}
+
+test "a contact is refused for a hold, or else a withdrawal, or else another date" {
+  reached = each(true, false)
+  with_server(() => {
+    lee = book_in(admin(), "Lee")
+    pat = add_phone_victim(lee, "pat")
+    expect contact(pat, 99, reached) == "date_changed"
+    _ = admin().post("{pat}/withdraw", "")
+    expect contact(pat, 99, reached) == "already_withdrawn"
+    _ = put_on_hold(lee)
+    expect contact(pat, 99, reached) == "held"
+
+    // Pat isn't Kim's victim.
+    of_kim = "{book_in(admin(), "Kim")}/victims/1/notices"
+    expect admin().post(of_kim, contact_json(100, reached)).status() == 404
+    expect log_size() == 0
+  })
+}
+
+test "a contact is checked against a date that a loss has moved, even before the morning" {
+  with_server(() => {
+    lee = book_in(admin(), "Lee", days: 10)
+    pat = add_phone_victim(lee, "pat")
+    give_credit(lee, 9)
+    give_credit(lee, -9, from_day: "2027-03-04")
+    pass(2)
+    expect contact(pat, 1) == "done"
+    move_clock(22h)  // to 01:00
+    expect admin().get(lee).text_at("release_date") == "2027-03-02"
+    expect contact(pat, 1) == "date_changed" and contact(pat, 10) == "done"
+  })
+}
+
+test "contacts that are recorded at the same time are all logged, and each is on a page" {
+  with_server(() => {
+    pat = add_phone_victim(book_in(admin(), "Lee"), "pat")
+    simulate(only: [], () => {
+      expect tasks.map_index(3, i => contact(pat, 100, reached: i == 0)).all(end => end == "done")
+    })
+
+    var page = admin().get("/notices?limit=1")
+    for _ in 0..2 {
+      page = admin().get("/notices?limit=1&after={page.text_at("next")}")
+    }
+
+    expect page.int_at("items.size") == 1 and log_size() == 3
+  })
+}
+
+test "a contact that races a hold or a credit is logged only if it came first" {
+  is_hold = each(true, false)
+  with_server(() => {
+    lee = book_in(admin(), "Lee", days: 30)
+    pat = add_phone_victim(lee, "pat")
+    simulate(only: [], () => {
+      (outcome, _) = tasks.all(
+        () => contact(pat, 30),
+        () => if is_hold { _ = put_on_hold(lee) } else { give_credit(lee, 1) },
+      )
+      expect outcome == "done" or outcome == if is_hold { "held" } else { "date_changed" }
+      expect log_size() == if outcome == "done" { 1 } else { 0 }
+    })
+
+    expect is_late(lee) == not is_hold
+  })
+}
+
+test "a second call doesn't make a timely notice late, but a new date does" {
+  with_server(() => {
+    (since, lee) = (checkpoint(), book_in(admin(), "Lee", days: 40))
+    vi = add_victim(lee, "vi")
+    pass(3)
+    expect mails(since, "vi") is [only] and names_day(only, 40)
+    pass(22)
+    expect contact(vi, 40) == "done" and not is_late(lee)
+
+    pass(1)
+    give_credit(lee, 2)
+    wait_for_mail(since, "vi", "April 8")
+    expect is_late(lee) and contact(vi, 40) == "date_changed" and log_size() == 3
   })
 }

@@ -73,6 +73,20 @@ pub fn Release.late_after(self, by_victim: [List<Notice>]) -> Date? {
   if are_all_told { none } else { deadline }
 }
 
+// A victim makes the release late if its deadline has gone by, and they weren't told by then.
+spec fn makes_late(notices: [Notice], release: Release, today: Date) -> Bool {
+  release.date.day_number() - today.day_number() < release.notice_days
+    and not is_timely(notices, release)
+}
+
+// A clerk can't clear today's flag by telling a victim now, or set it by telling them again.
+pub proof fn contact_keeps_flag(release: Release, before: [Notice], after: [Notice], today: Date) {
+  require after == before + [Notice { release_date: release.date, sent_on: today }]
+
+  claim makes_late(after, release, today) == makes_late(before, release, today)
+  claim knows_date(after, release)
+}
+
 // Returns the day from which a victim is owed a notice, or none if they know the date.
 pub fn Release.owed_from(self, notices: [Notice], today: Date) -> Date? {
   claim (result is none) == knows_date(notices, self)
