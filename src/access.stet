@@ -4,6 +4,7 @@ import error
 import json { Json }
 import keys
 import sql { Row }
+import time { Date }
 import server/auth
 import server/db { Tx }
 import server/http { SignedIn }
@@ -173,11 +174,14 @@ fn Scope.victims(self) -> sql.Writable<Victims, sql.Children> {
   Victims.under(@inmates().as_parents()).writable()
 }
 
-pub data NoticeRequest is Row { inmate_id: Int }
+pub data NoticeRequest is Row { inmate_id: Int, is_due: Bool }
 
 // All that a viewer may know of victims: a row for each one who is waiting for notice.
-pub fn Scope.notice_requests(self) -> sql.Rows<NoticeRequest> {
-  "select inmate_id from {@victims()} where withdrawn_on is null"
+pub fn Scope.notice_requests(self, today: Date) -> sql.Rows<NoticeRequest> {
+  """
+    select inmate_id, (owed_from <= {today}) is true as is_due
+    from {@victims()} where withdrawn_on is null
+    """
 }
 
 pub fn Scope.victims_of(self, inmate_id: Int) -> sql.Writable<Victims> {

@@ -58,17 +58,22 @@ pub fn Case.release(self) -> Release? {
   Release { date: @inmate.release_date, notice_days: @notice_days }
 }
 
-// Returns the day from which the victim is owed a mail, or none if there's nothing to tell them, or
-// no email to send it to.
-pub fn Case.mail_day(self, victim: Victim) -> Date? {
-  claim if @release() is some(release) and victim.email is not none {
+// Returns the day from which the victim is owed a notice, or none if there's nothing to tell them.
+pub fn Case.owed_from(self, victim: Victim) -> Date? {
+  claim if @release() is some(release) {
     result == release.owed_from(victim.notices, @today)
   } else {
     result is none
   }
 
-  if victim.email is none { return none }
   (try @release()).owed_from(victim.notices, @today)
+}
+
+// Returns the day from which the victim is owed a mail.
+pub fn Case.mail_day(self, victim: Victim) -> Date? {
+  claim if victim.email is none { result is none } else { result == @owed_from(victim) }
+
+  if victim.email is none { none } else { @owed_from(victim) }
 }
 
 // Returns when the victim may next be mailed, where `local` is the office's zone.
@@ -236,12 +241,28 @@ pub fn current(edit tx: Tx, scope: Scope, inmate: Inmate) -> Case {
   case
 }
 
+// A case's victims have at most three days between them, so this sends a statement for each day.
+fn save_owed_from(edit tx: Tx, scope: Scope, case: Case) {
+  var ids_by_day = Map<Date?, List<Int>>()
+  for victim in case.victims {
+    ids_by_day.get_or_insert(case.owed_from(victim), []).push(victim.id)
+  }
+
+  for day, ids in ids_by_day {
+    tx.execute("""
+      update {scope.victims_of(case.inmate.id)} set owed_from = {day}
+      where id = any({ids}) and owed_from is distinct from {day}
+      """)
+  }
+}
+
 // Saves what follows from the case's facts today. A closed case keeps its date and its flag.
 pub fn recompute(edit tx: Tx, scope: Scope, id: Int) -> Case {
   inmate = lock(edit tx, scope, id)
   case = current(edit tx, scope, inmate)
 
   // A victim who wasn't reached before a release is still told of it.
+  save_owed_from(edit tx, scope, case)
   mail_due_at = case.next_mail(office.current().local).map(((_, at)) => at)
   if inmate.status == :in_custody {
     tx.must_change("""

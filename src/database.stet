@@ -326,5 +326,52 @@ pub Migrations is db.Schema {
         end
         """,
     ),
+
+    // A victim is owed a notice from `owed_from` on, or not at all if that's null. For one who has
+    // had a notice it's a day that has come, and here that's the day they registered.
+    db.step(
+      "add_owed_from",
+      """
+        alter table victim add column owed_from date;
+        create index victim_owed on victim (owed_from) where owed_from is not null;
+        update victim set owed_from = least(
+          inmate.release_date - inmate.notice_days - 7,
+          (select victim.registered_on from notice where notice.victim_id = victim.id limit 1))
+        from inmate
+        where inmate.id = victim.inmate_id and victim.withdrawn_on is null
+          and not exists (select 1 from hold where inmate_id = inmate.id and lifted_on is null)
+          and not exists (
+            select 1 from notice told
+            where told.victim_id = victim.id and told.sent_on is not null and told.id > (
+              select coalesce(max(other.id), 0) from notice other
+              where other.victim_id = victim.id and other.release_date <> inmate.release_date))
+        """,
+    ),
+
+    // The due list goes by the stored `owed_from`, so this works it out again, as for the flag. A
+    // rule can't read the clock, so where a notice is owed at once it only sets a bound.
+    db_rules.always(
+      "owed_notice_is_listed",
+      "victim",
+      """
+        exists (
+          select 1 from inmate
+          where inmate.id = victim.inmate_id and case
+            when victim.withdrawn_on is not null
+              or exists (select 1 from hold where inmate_id = victim.inmate_id and lifted_on is null)
+              or exists (
+                select 1 from notice told
+                where told.victim_id = victim.id and told.sent_on is not null and told.id > (
+                  select coalesce(max(other.id), 0) from notice other
+                  where other.victim_id = victim.id
+                    and other.tried_on is null and other.release_date <> inmate.release_date))
+              then victim.owed_from is null
+            when inmate.status <> 'in_custody' then victim.owed_from <= inmate.left_on
+            when exists (select 1 from notice where victim_id = victim.id and tried_on is null)
+              then inmate.release_date - victim.owed_from >= inmate.notice_days + 7
+            else inmate.release_date - victim.owed_from = inmate.notice_days + 7
+          end)
+        """,
+    ),
   ]
 }

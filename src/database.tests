@@ -5,7 +5,7 @@ import server/db { Db }
 import server/scenarios { checkpoint }
 import server/test_db
 import ./helpers {
-  add_phone_victim, add_victim, admin, book_in, give_credit, is_late, lift, put_on_hold,
+  add_phone_victim, add_victim, admin, book_in, contact, give_credit, is_late, lift, put_on_hold,
   wait_for_mail, with_server, with_upgraded_server,
 }
 
@@ -165,6 +165,40 @@ test "a flag can't be dropped, put off, or left on a release that isn't late" {
       """)
     _ = put_on_hold(lee)
     expect leaves_flag_wrong("update hold set lifted_on = placed_on, lifted_by = 1")
+  })
+}
+
+fn leaves_list_wrong(statement: sql.Statement) -> Bool {
+  outcome_of(statement).contains("owed_notice_is_listed")
+}
+
+test "no write leaves a victim off the due list, or on it when they aren't owed a notice" {
+  with_server(() => {
+    // The release is late whatever the log says, so the flag's rule refuses none of these.
+    lee = book_in(admin(), "Lee", days: 20)
+    pat = add_phone_victim(lee, "pat")
+    expect leaves_list_wrong("update victim set owed_from = null")
+    expect leaves_list_wrong("update victim set owed_from = owed_from + 1")
+    expect leaves_list_wrong("update victim set owed_from = owed_from - 1")
+    expect leaves_list_wrong("""
+      with cleared as (update inmate set late_after = null)
+      update victim set withdrawn_on = registered_on
+      """)
+    expect leaves_list_wrong("""
+      update inmate set release_date = release_date + 1, late_after = late_after + 1
+      """)
+
+    expect contact(pat, 20) == "done"
+    expect leaves_list_wrong("update victim set owed_from = registered_on")
+    expect leaves_list_wrong("""
+      insert into notice (inmate_id, victim_id, email, release_date, body, logged_at)
+      values (1, 1, 'pat@example.org', '2027-03-22', 'another date', now() + interval '1 second')
+      """)
+
+    give_credit(lee, 1)
+    expect leaves_list_wrong("update victim set owed_from = owed_from + 1")
+    _ = put_on_hold(lee)
+    expect leaves_list_wrong("update victim set owed_from = '2027-02-11'")
   })
 }
 

@@ -138,6 +138,8 @@ pub fn pass(days: Int) {
   wait(3s)
 }
 
+pub fn has_notice_due(inmate: Str) -> Bool { admin().get(inmate).json_at("notice_due") == "true" }
+
 pub fn is_late(inmate: Str) -> Bool { admin().get(inmate).json_at("notice_late") == "true" }
 
 // The text of each mail that has reached NAME@example.org.

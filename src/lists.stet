@@ -62,6 +62,7 @@ fn people_table(scope: Scope, listing: Listing) -> db_query.Table {
       db_query.column("is_held", :bool),
       db_query.column("held_for", :text),
       db_query.column("notice_requested", :bool),
+      db_query.column("notice_due", :bool),
       db_query.column("notice_late", :bool),
     ],
     rule: listing.rule(),

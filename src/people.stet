@@ -20,13 +20,15 @@ pub data Person is Row {
   is_held: Bool,
   held_for: Text?,  // The agencies that have an active hold, as one text that a filter can search.
   notice_requested: Bool,
+  notice_due: Bool,
   notice_late: Bool,
 }
 
 pub Person is Json { writes_null = true }
 
 // Holds are read from their own table each time, so no list depends on a stored copy of them.
-// And a release turns late by the calendar alone, even if no job is running.
+// And a notice falls due, and a release turns late, by the calendar alone, even if no job is
+// running.
 //
 // Join other tables as these are. Postgres would run a subquery in the list of columns again for
 // each time that a filter names it.
@@ -36,13 +38,13 @@ pub fn in_scope(scope: Scope) -> sql.Rows<Person> {
   """
     select id, booking_number, name, unit, sentence_start, sentence_days, release_date,
       release_date - {today}::date as days_left, status, left_on, is_held, held_for,
-      notice_requested, coalesce(late_after < {today}::date, false) as notice_late
+      notice_requested, notice_due, coalesce(late_after < {today}::date, false) as notice_late
     from {scope.inmates()} person,
       lateral (
         select count(*) > 0 as is_held, string_agg(distinct agency, '; ' order by agency) as held_for
         from {active_holds} active where active.inmate_id = person.id) holds,
       lateral (
-        select count(*) > 0 as notice_requested
-        from {scope.notice_requests()} request where request.inmate_id = person.id) requests
+        select count(*) > 0 as notice_requested, bool_or(is_due) is true as notice_due
+        from {scope.notice_requests(today)} request where request.inmate_id = person.id) requests
     """
 }

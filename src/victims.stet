@@ -80,7 +80,8 @@ fn withdraw_victim(clerk: Clerk, edit tx: Tx, id: Int, victim_id: Int) {
 
     same.must_change("""
       update {scope.victims_of(id)}
-      set withdrawn_on = {office.today()}, withdrawn_by = {clerk.account.id} where id = {victim_id}
+      set withdrawn_on = {office.today()}, withdrawn_by = {clerk.account.id}, owed_from = null
+      where id = {victim_id}
       """)
   })
 }

@@ -1,8 +1,8 @@
 import json
 import server/scenarios { becomes_true, checkpoint, day, kill, move_clock, start, wait }
 import ./helpers {
-  add_phone_victim, add_staff, add_victim, admin, book_in, give_credit, is_late, lift, names,
-  put_on_hold, save_view, wait_for_mail, with_server,
+  add_phone_victim, add_staff, add_victim, admin, book_in, contact, give_credit, has_notice_due,
+  is_late, lift, names, put_on_hold, save_view, wait_for_mail, with_server,
 }
 
 with scenarios
@@ -56,6 +56,22 @@ test "a new NOTICE_DAYS applies as soon as the server starts" {
     kill()
     start(["NOTICE_DAYS=60"])
     expect becomes_true(1m, () => is_late(lee))
+  })
+}
+
+test "a viewer can filter and sort by whether a notice is due, from the midnight that it is" {
+  with_server(() => {
+    (lee, _) = (book_in(admin(), "Lee", days: 38), book_in(admin(), "Kim", days: 10))
+    (pat, sam) = (add_phone_victim(lee, "pat"), add_phone_victim(lee, "sam"))
+    bo = add_staff("bo", "viewer", ["C"])
+    move_clock(20h)  // to 23:00
+    expect names(bo, "/releases?filter=notice_due") == ""
+    move_clock(1h)
+    expect names(bo, "/releases?filter=notice_due") == "Lee"
+    expect names(bo, "/inmates?sort=-notice_due") == "Lee Kim"
+
+    expect contact(pat, 38) == "done" and has_notice_due(lee)
+    expect contact(sam, 38) == "done" and not has_notice_due(lee)
   })
 }
 
