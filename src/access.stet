@@ -184,6 +184,10 @@ pub fn Scope.notice_requests(self, today: Date) -> sql.Rows<NoticeRequest> {
     """
 }
 
+pub fn Scope.victims_owed_on(self, day: Date) -> sql.Rows<Victims> {
+  @victims().where("owed_from <= {day}").read_only()
+}
+
 pub fn Scope.victims_of(self, inmate_id: Int) -> sql.Writable<Victims> {
   @victims().under_parent(inmate_id)
 }

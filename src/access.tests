@@ -1,8 +1,8 @@
 import server/scenarios { checkpoint }
 import server/two_worlds
 import ./helpers {
-  add_staff, add_victim, admin, book_in, give_credit, names, put_on_hold, save_view, wait_for_mail,
-  with_server,
+  add_phone_victim, add_staff, add_victim, admin, book_in, contact, give_credit, names, put_on_hold,
+  save_view, wait_for_mail, with_server,
 }
 
 with scenarios
@@ -13,6 +13,7 @@ fn full_record(name: Str, unit: Str) -> Text {
   give_credit(inmate, 1)
   _ = add_victim(inmate, "victim-of-{name}")
   wait_for_mail(since, "victim-of-{name}", name)
+  expect contact(add_phone_victim(inmate, "other-victim-of-{name}"), 29, reached: false) == "done"
   inmate
 }
 
@@ -34,6 +35,7 @@ test "no count, order or refusal shows that another unit has someone" {
     _ = worlds.secretly(owner: admin(), outsiders: [ann, bo], () => {
       kim = full_record("Kim", "D")
       _ = put_on_hold(kim)
+      _ = add_phone_victim(book_in(admin(), "Max", "D", days: 10), "victim-of-Max")
       admin().get(kim)
     })
 
@@ -42,9 +44,17 @@ test "no count, order or refusal shows that another unit has someone" {
     }
 
     // A filter that failed on Kim's row alone would give her away.
-    filters = ["name = 'Kim'", "held_for contains 'Pine'", `name like 'Ki\\'`, "days_left < 30"]
+    filters = [
+      "name = 'Kim'",
+      "held_for contains 'Pine'",
+      `name like 'Ki\\'`,
+      "days_left < 30",
+      "notice_due",
+    ]
     worlds.also_get(filters.map(filter => "/inmates?limit=1&filter={filter.percent_encode()}"))
-    worlds.also_get(["/notices?limit=1", "/releases?limit=1", "/transfers?limit=1"])
+    worlds.also_get([
+      "/notices?limit=1", "/notices/due?limit=1", "/releases?limit=1", "/transfers?limit=1",
+    ])
   })
 }
 
@@ -67,6 +77,6 @@ test "a cursor that someone else was given leads only to the caller's own units"
     }
 
     log = ann.get(second_page("/notices"))
-    expect log.int_at("items.size") == 1 and log.contains("Bea")
+    expect log.int_at("items.size") == 2 and log.contains("Bea")
   })
 }

@@ -1,7 +1,7 @@
 // What a notice says.
 import time { Date }
 import zone { Zone }
-import ./cases { Case, Victim }
+import ./cases { Case, Inmate, Victim }
 
 pub const subject: Str = "Notice of release from custody"
 
@@ -29,7 +29,7 @@ pub fn owed_to(case: Case, victim: Victim) -> Letter? {
     victim_id: victim.id,
     email: try victim.email,
     release_date: case.inmate.release_date,
-    text: text_for(case, victim),
+    text: text_for(case.inmate, victim.name, case.today),
   }
 }
 
@@ -68,20 +68,20 @@ pub fn next_due(case: Case, local: Zone, now: Moment) -> Letter? {
   if at > now { none } else { owed_to(case, victim) }
 }
 
-fn text_for(case: Case, victim: Victim) -> Text {
+pub fn text_for(inmate: Inmate, victim_name: Str, today: Date) -> Text {
   """
-    Dear {victim.name},
+    Dear {victim_name},
 
-    {case.inmate.name} (booking number {case.inmate.booking_number}) {news(case)}
+    {inmate.name} (booking number {inmate.booking_number}) {news(inmate, today)}
 
     This replaces any earlier notice about this person. You are receiving it because you asked to be told of their release. To change or withdraw that request, contact the county records office.
     """
 }
 
-fn news(case: Case) -> Text {
-  if case.inmate.left_on is some(day) { return "was released on {in_words(day)}." }
-  date = in_words(case.inmate.release_date)
-  if case.inmate.release_date <= case.today {
+fn news(inmate: Inmate, today: Date) -> Text {
+  if inmate.left_on is some(day) { return "was released on {in_words(day)}." }
+  date = in_words(inmate.release_date)
+  if inmate.release_date <= today {
     "became due for release on {date}, and may be released at any time."
   } else {
     "is expected to be released on {date}. We will write again if that date changes."

@@ -1,5 +1,4 @@
 import tzdata
-import ./cases { Inmate }
 import ./custody { Custody, Hold }
 import ./sentences { Sentence }
 

@@ -79,8 +79,7 @@ pub fn Search.validate(self, scope: Scope) { _ = @query(scope, :roster) }
 
 // Returns which of these people have an active hold. This must share no SQL with people.in_scope,
 // whose `is_held` it's there to check.
-fn held_among(edit tx: Tx, scope: Scope, people: [Person]) -> List<Int> {
-  ids = people.map(person => person.id)
+pub fn held_among(edit tx: Tx, scope: Scope, ids: [Int]) -> List<Int> {
   tx.all<Int>("""
     select inmate_id from {scope.holds()} where inmate_id = any({ids})
     group by inmate_id having count(lifted_on) < count(*)
@@ -119,7 +118,7 @@ pub fn page(
 
   claim if succeeds {
     any held_among(_, _, asked) returned held_ids {
-      asked == result.items
+      asked == result.items.map(person => person.id)
         and every person in result.items { person.is_held == held_ids.has(person.id) }
     }
   }
@@ -129,7 +128,7 @@ pub fn page(
   found = search.query(scope, listing).page_in<Person>(edit tx, paging.page())
 
   // The SQL is made from staff's own text, so its rows are checked before anyone sees them.
-  held_ids = held_among(edit tx, scope, found.items)
+  held_ids = held_among(edit tx, scope, found.items.map(person => person.id))
   if not found.items.all(person => listing.may_show(person, scope, held_ids)) {
     panic("listed someone who doesn't belong there")
   }

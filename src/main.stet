@@ -14,6 +14,7 @@ import ./cases
 import ./credits
 import ./database
 import ./departures
+import ./due
 import ./holds
 import ./inmates
 import ./lists
@@ -25,9 +26,9 @@ import ./people
 import ./victims
 import ./views
 
-// No route or job changes a case without recomputing its release date, its flag and its next mail.
-// The first three of these recompute it. The fourth only schedules that, and the rest write other
-// tables.
+// No route or job changes a case without recomputing its release date, its flag and who is owed
+// what. The first three of these recompute it. The fourth only schedules that, and the rest write
+// other tables.
 claim before Db.write() inside cases.amend,
   cases.recompute,
   inmates.add_inmate,
@@ -43,6 +44,7 @@ claim before Db.write() inside cases.amend,
 // A viewer never changes a case, or reads its victims or its notices.
 claim before cases.lock(_, scope, _) { scope.role != :viewer }
 claim before access.Scope.victims_of(scope, _) { scope.role != :viewer }
+claim before access.Scope.victims_owed_on(scope, _) { scope.role != :viewer }
 claim before access.Scope.notices(scope) { scope.role != :viewer }
 
 // One person's credits, holds, victims and notices are only reached once that person has been found
@@ -67,6 +69,7 @@ fn add_routes(edit router: http.Router<Text>) {
   departures.add_routes(edit router)
   victims.add_routes(edit router)
   notices.add_routes(edit router)
+  due.add_routes(edit router)
   lists.add_routes(edit router)
   views.add_routes(edit router)
   router.health("/healthz", () => true)

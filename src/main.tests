@@ -6,7 +6,7 @@ import server/scenarios {
 }
 import server/test_db
 import ./helpers {
-  add_staff, admin, book_in, date_of, mails, names, names_day, save_view, with_server,
+  add_staff, admin, book_in, contact_json, date_of, mails, names, names_day, save_view, with_server,
 }
 
 with scenarios
@@ -343,6 +343,9 @@ fn set_up_unit(name: Str) -> Customer {
       "{inmate}/victims",
       `{"name":"Vi the victim","email":"` + "{name}@example.org" + `"}`,
     )
+    by_post = `{"name":"Pat the victim","phone":"555-0100 ` + name + `","address":"1 Elm St"}`
+    pat = "{inmate}/victims/{clerk.post("{inmate}/victims", by_post).int_at("id")}"
+    _ = clerk.post("{pat}/notices", contact_json(0, reached: false))
     if kind.starts_with("held") {
       _ = clerk.post("{inmate}/holds", `{"agency":"Pine","reason":"warrant"}`)
     }
@@ -354,7 +357,14 @@ fn set_up_unit(name: Str) -> Customer {
   _ = clerk.put(view, sorted)
 
   wait(3s)
-  for list in ["/releases", "/transfers", "{view}/releases", "{view}/transfers", "/notices"] {
+  for list in [
+    "/releases",
+    "/transfers",
+    "{view}/releases",
+    "{view}/transfers",
+    "/notices",
+    "/notices/due",
+  ] {
     _ = clerk.get("{list}?after={clerk.get("{list}?limit=1").text_at("next")}")
   }
 
@@ -362,10 +372,10 @@ fn set_up_unit(name: Str) -> Customer {
     people: [clerk, viewer],
     staff: [admin()],
     staff_only: ["/accounts/*"],
-    refused: [(viewer, "POST PUT PATCH DELETE /inmates/*")],
+    refused: [(viewer, "POST PUT PATCH DELETE /inmates/*"), (viewer, "GET /notices/*")],
     never_changes: [([clerk, viewer], "select account::text from account")],
     never_sees: [
-      ([viewer], "select name, email from victim"),
+      ([viewer], "select name, email, phone, address from victim"),
       ([viewer], "select body from notice"),
     ],
   }
