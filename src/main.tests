@@ -6,7 +6,8 @@ import server/scenarios {
 }
 import server/test_db
 import ./helpers {
-  add_staff, admin, book_in, contact_json, date_of, mails, names, names_day, save_view, with_server,
+  add_staff, admin, book_in, contact_json, date_of, is_late, mails, names, names_day, save_view,
+  with_server,
 }
 
 with scenarios
@@ -14,6 +15,7 @@ with scenarios
 type Credit = Int where -20 <= it <= 20
 type Days = Int where 1 <= it <= 20
 type Length = Int where 1 <= it <= 70
+type Position = Int where 0 <= it <= 3
 
 type Step =
   | credit(Credit)
@@ -22,6 +24,9 @@ type Step =
   | hold
   | lift
   | register
+  | register_by_phone
+  | call(Position)
+  | call_in_vain(Position)
   | withdraw
   | change_unit
   | pass(Days)
@@ -31,14 +36,16 @@ type Step =
   | release
   | transfer
 
-// A victim's latest mail came `on_day`, and was about a release on `release_day`.
+// A mail or a call reached a victim `on_day`, and was about a release on `release_day`.
 data Told { release_day: Int, on_day: Int }
 
 data Registered {
   name: Text,
   path: Text,
+  has_email: Bool,
   mail_count: Int = 0,
-  told: Told? = none,
+  told: List<Told> = [],
+  tried_on: List<Int> = [],
   has_withdrawn: Bool = false,
 }
 
@@ -78,23 +85,25 @@ fn Story.release_day(self) -> Int {
   max(first, @last_lifted)
 }
 
+// Returns none unless the victim knows the date.
+fn Story.told_on(self, victim: Registered) -> Int? {
+  last_wrong = victim.told.find_last_where(told => told.release_day != @release_day()) else -1
+  victim.told[last_wrong + 1..].map(told => told.on_day).min()
+}
+
 fn Story.is_late(self) -> Bool {
   if @ending is some(ending) { return ending.is_late }
   deadline = @release_day() - 30
   are_all_told = @victims.all(victim => {
-    victim.has_withdrawn
-      or (victim.told is some(told)
-        and told.release_day == @release_day()
-        and told.on_day <= deadline)
+    victim.has_withdrawn or (@told_on(victim) is some(on_day) and on_day <= deadline)
   })
 
   not @is_held() and @today > deadline and not are_all_told
 }
 
-fn Story.is_owed_mail(self, victim: Registered) -> Bool {
-  if @is_held() or victim.has_withdrawn { return false }
-  told = victim.told else return @today >= @release_day() - 37
-  told.release_day != @release_day()
+fn Story.is_owed_notice(self, victim: Registered) -> Bool {
+  if @is_held() or victim.has_withdrawn or @told_on(victim) is not none { return false }
+  @today >= @release_day() - 37 or not victim.told.is_empty()
 }
 
 // Sends a change, which only Lee's own clerk can make, and only until Lee leaves. If it was made,
@@ -135,6 +144,37 @@ fn Story.send_out(edit self, how: Str, status: Str) {
   }
 }
 
+fn Story.register(edit self, has_email: Bool) {
+  name = "victim{@victims.size}"
+  way = if has_email { ("email", "{name}@example.org") } else { ("phone", "555-0100") }
+  body = json.object().put("name", name).put(way.0, way.1).finish()
+  if @send("POST", "{@lee}/victims", body) is some(path) {
+    @victims.push(Registered { name, path, has_email })
+  }
+}
+
+// Position 0 is the victim who registered last.
+fn Story.call(edit self, position: Int, reached: Bool) {
+  at = @victims.size - 1 - position % @victims.size
+  (path, body) = ("{@victims[at].path}/notices", contact_json(@release_day(), reached))
+  was_late = is_late(@lee)
+  expect @outsider.post(path, body).status() == 404
+  reply = @clerk.post(path, body)
+  expect is_late(@lee) == was_late
+
+  if @is_held() or @victims[at].has_withdrawn {
+    expect reply.text_at("code") == if @is_held() { "held" } else { "already_withdrawn" }
+    return
+  }
+
+  expect reply.status() == 204
+  if reached {
+    @victims[at].told.push(Told { release_day: @release_day(), on_day: @today })
+  } else {
+    @victims[at].tried_on.push(@today)
+  }
+}
+
 fn Story.play(edit self, step: Step) {
   match step {
     :credit(days) => @add_credit(days, 0)
@@ -151,13 +191,10 @@ fn Story.play(edit self, step: Step) {
       _ = @holds.pop()
       @last_lifted = @today
     }
-    :register => {
-      name = "victim{@victims.size}"
-      body = json.object().put("name", name).put("email", "{name}@example.org").finish()
-      if @send("POST", "{@lee}/victims", body) is some(path) {
-        @victims.push(Registered { name, path })
-      }
-    }
+    :register => @register(has_email: true)
+    :register_by_phone => @register(has_email: false)
+    :call(position) => @call(position, reached: true)
+    :call_in_vain(position) => @call(position, reached: false)
     :withdraw => if @victims.find_where(victim => not victim.has_withdrawn) is some(first) {
       expect @outsider.post("{@victims[first].path}/withdraw", "").status() == 404
       expect @clerk.post("{@victims[first].path}/withdraw", "").status() == 204
@@ -195,16 +232,30 @@ fn Story.check_mail(edit self) {
   named_day = @ending.map(ending => ending.on_day) else @release_day()
   for at in 0..@victims.size {
     received = mails(@since, @victims[at].name)
-    if @is_owed_mail(@victims[at]) and not @is_relay_down {
+    if @is_owed_notice(@victims[at]) and @victims[at].has_email and not @is_relay_down {
       expect received.last() is some(text) and names_day(text, named_day)
       @victims[at].mail_count += 1
-      @victims[at].told = Told { release_day: @release_day(), on_day: @today }
+      @victims[at].told.push(Told { release_day: @release_day(), on_day: @today })
     }
 
     expect received.size == @victims[at].mail_count
   }
 
-  expect @clerk.get("/notices").int_at("items.size") == @victims.sum(victim => victim.mail_count)
+  expect @clerk.get("/notices").int_at("items.size")
+    == @victims.sum(victim => victim.told.size + victim.tried_on.size)
+}
+
+fn Story.check_due_list(self) {
+  (list, owed) = (@clerk.get("/notices/due"), @victims.filter(victim => @is_owed_notice(victim)))
+  expect list.int_at("items.size") == owed.size
+  for at, victim in owed {
+    expect list.text_at("items.{at}.name") == victim.name
+    expect list.text_at("items.{at}.deadline") == "{date_of(@release_day() - 30)}"
+    expect list.json_at("items.{at}.last_tried_on")
+      == (victim.tried_on.last().map(on_day => "\"{date_of(on_day)}\"") else "null")
+  }
+
+  expect names(@outsider, "/notices/due") == ""
 }
 
 fn Story.check_record(self) {
@@ -212,6 +263,7 @@ fn Story.check_record(self) {
   expect shown.text_at("release_date") == "{date_of(@release_day())}"
   expect shown.text_at("status") == (@ending.map(ending => copy ending.status) else "in_custody")
   expect shown.json_at("notice_late") == "{@is_late()}"
+  expect shown.json_at("notice_due") == "{@victims.any(victim => @is_owed_notice(victim))}"
   expect shown.json_at("notice_requested") == "{@victims.any(victim => not victim.has_withdrawn)}"
 
   for (list, is_on_it) in [("releases", not @is_held()), ("transfers", @is_held())] {
@@ -239,6 +291,7 @@ fn tell(steps: [Step]) -> Ending? {
     for step in steps {
       story.play(step)
       story.check_mail()
+      story.check_due_list()
       story.check_record()
     }
 
@@ -327,6 +380,31 @@ test "a story in which the victim is only reached after a hold and the release" 
     :toggle_relay,
   ])
   expect ending == Ending { status: "released", on_day: 48, release_day: 47, is_late: true }
+}
+
+test "a story in which calls alone keep the release in time, as its date moves and moves back" {
+  ending = tell([
+    :toggle_relay,
+    :register_by_phone,
+    :call_in_vain(0),
+    :call(1),
+    :credit(5),
+    :call(0),
+    :call_in_vain(1),
+    :credit(-5),
+    :call(0),
+    :toggle_relay,
+    :hold,
+    :call(0),
+    :lift,
+    :pass(20),
+    :call(0),
+    :call(1),
+    :serve_out,
+    :release,
+    :call(0),
+  ])
+  expect ending == Ending { status: "released", on_day: 45, release_day: 45, is_late: false }
 }
 
 // A unit, with its own staff and a record of every kind.
