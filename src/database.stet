@@ -297,13 +297,15 @@ pub Migrations is db.Schema {
         update inmate set late_after = null
         where status = 'in_custody' and late_after is not null and not exists (
           select 1 from victim
-          where victim.inmate_id = inmate.id and victim.withdrawn_on is null and not exists (
-            select 1 from notice told
-            where told.victim_id = victim.id and told.sent_on <= inmate.late_after and told.id > (
-              select coalesce(max(other.id), 0) from notice other
-              where other.victim_id = victim.id and other.release_date <> inmate.release_date)))
+          where victim.inmate_id = inmate.id and victim.withdrawn_on is null and (
+            select max(notice.id) filter (where notice.sent_on <= inmate.late_after)
+              > coalesce(max(notice.id) filter (where notice.release_date <> inmate.release_date), 0)
+            from notice where notice.victim_id = victim.id) is not true)
         """,
     ),
+
+    // A victim was told in time if a timely notice comes after the last that named another date.
+    // This finds both in one pass, since Postgres would repeat a nested search for every notice.
     db_rules.always(
       "knew_in_time_or_flagged",
       "inmate",
@@ -313,14 +315,10 @@ pub Migrations is db.Schema {
             then late_after is null
           when exists (
             select 1 from victim
-            where victim.inmate_id = inmate.id and victim.withdrawn_on is null and not exists (
-              select 1 from notice told
-              where told.inmate_id = inmate.id and told.victim_id = victim.id
-                and inmate.release_date - told.sent_on >= inmate.notice_days
-                and told.id > (
-                  select coalesce(max(other.id), 0) from notice other
-                  where other.inmate_id = inmate.id and other.victim_id = victim.id
-                    and other.tried_on is null and other.release_date <> inmate.release_date)))
+            where victim.inmate_id = inmate.id and victim.withdrawn_on is null and (
+              select max(notice.id) filter (where inmate.release_date - notice.sent_on >= inmate.notice_days)
+                > coalesce(max(notice.id) filter (where notice.release_date <> inmate.release_date), 0)
+              from notice where notice.victim_id = victim.id and notice.tried_on is null) is not true)
             then release_date - late_after = notice_days
           else late_after is null or status <> 'in_custody'
         end
@@ -340,11 +338,10 @@ pub Migrations is db.Schema {
         from inmate
         where inmate.id = victim.inmate_id and victim.withdrawn_on is null
           and not exists (select 1 from hold where inmate_id = inmate.id and lifted_on is null)
-          and not exists (
-            select 1 from notice told
-            where told.victim_id = victim.id and told.sent_on is not null and told.id > (
-              select coalesce(max(other.id), 0) from notice other
-              where other.victim_id = victim.id and other.release_date <> inmate.release_date))
+          and (
+            select max(notice.id) filter (where notice.sent_on is not null)
+              > coalesce(max(notice.id) filter (where notice.release_date <> inmate.release_date), 0)
+            from notice where notice.victim_id = victim.id) is not true
         """,
     ),
 
@@ -359,12 +356,10 @@ pub Migrations is db.Schema {
           where inmate.id = victim.inmate_id and case
             when victim.withdrawn_on is not null
               or exists (select 1 from hold where inmate_id = victim.inmate_id and lifted_on is null)
-              or exists (
-                select 1 from notice told
-                where told.victim_id = victim.id and told.sent_on is not null and told.id > (
-                  select coalesce(max(other.id), 0) from notice other
-                  where other.victim_id = victim.id
-                    and other.tried_on is null and other.release_date <> inmate.release_date))
+              or (
+                select max(notice.id) filter (where notice.sent_on is not null)
+                  > coalesce(max(notice.id) filter (where notice.release_date <> inmate.release_date), 0)
+                from notice where notice.victim_id = victim.id and notice.tried_on is null)
               then victim.owed_from is null
             when inmate.status <> 'in_custody' then victim.owed_from <= inmate.left_on
             when exists (select 1 from notice where victim_id = victim.id and tried_on is null)
