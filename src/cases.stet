@@ -66,6 +66,11 @@ pub fn Case.owed_from(self, victim: Victim) -> Date? {
     result is none
   }
 
+  // No clerk is asked to announce the release of a person whom an agency wants.
+  claim if result is not none {
+    every hold in @custody.holds { hold.lifted_on is not none }
+  }
+
   (try @release()).owed_from(victim.notices, @today)
 }
 
@@ -203,6 +208,10 @@ fn victims_of(edit tx: Tx, scope: Scope, id: Int) -> List<Victim> {
     select victim_id, release_date, sent_on from {scope.notices_of(id)}
     where tried_on is null order by id
     """)
+  with_notices(rows, logged)
+}
+
+fn with_notices(rows: [VictimRow], logged: [NoticeRow]) -> List<Victim> {
   var by_victim = Map<Int, List<Notice>>()
   for row in logged {
     notice = Notice { release_date: row.release_date, sent_on: row.sent_on }

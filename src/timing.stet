@@ -63,6 +63,11 @@ pub fn Release.late_after(self, by_victim: [List<Notice>]) -> Date? {
   claim (result is none) == every notices in by_victim { is_timely(notices, self) }
   claim if result is some(day) { day.day_number() == @date.day_number() - @notice_days }
 
+  claim every today: Date {
+    (result is some(day) and day.day_number() < today.day_number())
+      == any notices in by_victim { makes_late(notices, self, today) }
+  }
+
   // No release day comes with a victim neither told in time nor flagged.
   claim every notices in by_victim {
     is_timely(notices, self) or (result is some(day) and day.day_number() < @date.day_number())
