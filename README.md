@@ -1,9 +1,9 @@
 # Release notice service
 
-An HTTP service on Postgres for a county records office. Staff enter sentences, credits, outside holds and victims, and save named views of who is leaving. Each morning the service recomputes the release dates. It mails victims ahead of each release, logs those mails, and flags a release whose notice is late. A person with an active hold is listed for transfer instead. NOTES.md has the rules and the open questions.
+An HTTP service on Postgres for a county records office. Staff enter sentences, credits, outside holds and victims, and save named views of who is leaving. Each morning the service recomputes the release dates. It mails victims ahead of each release, lists those who still have to be told, logs the mails and the clerks' calls and letters, and flags a release whose notice is late. A person with an active hold is listed for transfer instead. NOTES.md has the rules and the open questions.
 
 ## Running it
-Build it with `stet build`, which writes tmp/main. Any number of copies can share a database. Upgrade them together, since a build from before release dates looked ahead would put its own dates back, and mail them.
+Build it with `stet build`, which writes tmp/main. Any number of copies can share a database. To upgrade, stop them all first. A build from before the due list can't keep that list, so the database refuses some of its writes, and once stopped it won't start again.
 
 | Setting | |
 |-|-|
@@ -15,7 +15,7 @@ Build it with `stet build`, which writes tmp/main. Any number of copies can shar
 | `NOTICE_DAYS` | The required days of notice, from 1 to 365. The default is 30 |
 | `HOST`, `PORT`, `HOSTS` | Where it listens, by default 127.0.0.1:8080, and the names that it answers to |
 
-This starts it on a development database, enters a person and a victim, and runs a view:
+This starts it on a development database, enters a person and two victims, and runs a view:
 
 ```sh
 export ADMIN_TOKEN=$(openssl rand -hex 16) TIME_ZONE=America/Chicago SMTP=log MAIL_FROM=records@example.gov
@@ -25,9 +25,11 @@ api() { path=$1; shift; curl -s "127.0.0.1:8080$path" -H "Authorization: Bearer 
 
 api /inmates --json '{"booking_number": "B-1", "name": "Lee Doe", "unit": "C", "sentence_start": "'$(date +%F)'", "sentence_days": 10}'
 api /inmates/1/victims --json '{"name": "Vi Roe", "email": "vi@example.org"}'
+api /inmates/1/victims --json '{"name": "Pat Poe", "phone": "555-0100"}'
 api /views --json '{"name": "Next 14 days, with notice", "filter": "days_left <= 14 and notice_requested"}'
 api /views/1/releases    # Lee, flagged as late, since 10 days is under 30
 sleep 2; api /notices    # the mail to Vi
+api /notices/due         # Pat, whom a clerk has to call
 api /inmates/1/holds --json '{"agency": "Pine County", "reason": "warrant 27-114"}'
 api /views/1/releases    # nobody
 api /views/1/transfers   # Lee, held for Pine County
@@ -49,12 +51,14 @@ Send a token as `Authorization: Bearer`. A *viewer* reads records and saves view
 | `POST /inmates`; `PATCH /inmates/:id` | clerk | `booking_number`, `name`, `unit`, `sentence_start`, `sentence_days` |
 | `POST /inmates/:id/credits` | clerk | `days`, which is negative for lost credit, `reason`, and optionally `effective_on`. One that's dated ahead counts toward the release date at once |
 | `POST /inmates/:id/holds`; `…/holds/:hold_id/lift` | clerk | `agency`, `reason` |
-| `GET`, `POST /inmates/:id/victims`; `POST …/victims/:victim_id/withdraw` | clerk | `name`, `email`. The list shows each victim's `mail_failure` |
+| `GET`, `POST /inmates/:id/victims`; `POST …/victims/:victim_id/withdraw` | clerk | `name`, and at least one of `email`, `phone` and `address`. The list also shows each victim's `mail_failure` |
 | `POST /inmates/:id/release`, `…/transfer` | clerk | Records that the person has left, or refuses with 409 |
-| `GET /notices` | clerk | The log, newest first. It takes `inmate_id` |
+| `POST /inmates/:id/victims/:victim_id/notices` | clerk | Records a contact: `method` (`phone`, `post` or `in_person`), the `release_date` to be told, `reached` and `note` |
+| `GET /notices` | clerk | The log of mails and contacts, newest first, each with its `method` and `recorded_by`. It takes `inmate_id` |
+| `GET /notices/due` | clerk | The victims who are owed a notice today, by `deadline`. A row has the person, how to reach the victim, `mail_failure`, `last_tried_on` and the `text` to print or read out |
 
 ## Filters
-A filter or a sort order can name `id`, `booking_number`, `name`, `unit`, `sentence_start`, `sentence_days`, `release_date`, `days_left`, `status` (`in_custody`, `released` or `transferred`), `left_on`, `is_held`, `held_for`, `notice_requested` and `notice_late`. A filter has `=`, `!=`, `<`, `<=`, `>`, `>=`, `in`, `contains`, `starts_with`, `like`, `and`, `or` and `not`, and the dates `$today`, `$week_start` (Monday) and `$week_end`. A sort order looks like `unit,-release_date`.
+A filter or a sort order can name `id`, `booking_number`, `name`, `unit`, `sentence_start`, `sentence_days`, `release_date`, `days_left`, `status` (`in_custody`, `released` or `transferred`), `left_on`, `is_held`, `held_for`, `notice_requested`, `notice_due` (one of their victims is on the due list) and `notice_late`. A filter has `=`, `!=`, `<`, `<=`, `>`, `>=`, `in`, `contains`, `starts_with`, `like`, `and`, `or` and `not`, and the dates `$today`, `$week_start` (Monday) and `$week_end`. A sort order looks like `unit,-release_date`.
 
     days_left <= 14 and notice_requested
     unit = "C" and release_date >= $week_start and release_date <= $week_end
@@ -65,28 +69,31 @@ A filter or a sort order can name `id`, `booking_number`, `name`, `unit`, `sente
 - A sentence that isn't served today ends on the first later day on which it is, counting credits that are dated ahead. One that's served today ended when the unbroken run of served days began. Credits never lengthen it, or end it before it began. The release date is that day, or the day that a hold was lifted if that's later.
 - While the facts stay the same, so does the release date, up to and including that date. This supposes that no hold was lifted on a day that's still ahead.
 - The decision on a release allows it exactly when no hold is active and the release date has come, and never unless the sentence is served by the credits in effect that day. A transfer is decided alike, but needs an active hold.
-- No letter is written about a person with an active hold. Otherwise a victim who doesn't know the date is owed one no later than a week before the deadline, and at once if they were told a wrong date.
-- Of a person's victims, the one who has been due the longest is picked next, and only a wait for a retry puts a victim off. A letter is written whenever one of them is due, provided that the time zone's days begin when its calendar says so, which is tested.
-- The day after which a release counts as late is its deadline, unless the person is held, or every victim's last notice had the right date and was sent by then.
+- Nobody is owed a notice, and no mail is written, about a person with an active hold. Otherwise a victim is owed one exactly when they have no confirmed notice since the last that named another date. It's owed from a week before the deadline, or at once if they've had any notice. Only a victim with an email is mailed.
+- Of a person's victims who have an email, the one who has been due the longest is picked next, and only a wait for a retry puts a victim off. A letter is written whenever one of them is due, provided that the time zone's days begin when its calendar says so, which is tested.
+- The day after which a release counts as late is its deadline, unless the person is held, or every victim had a confirmed notice of the right date by then, and none of another date since.
+- A confirmed notice of the release date that's given today leaves its victim knowing the date, and doesn't change whether the release is late today. That a contact is saved as such a notice, and a try as none, is only tested.
 
 **Proved of every route and job,** including any that's added later. These proofs see which functions are called and with what, but not what their SQL does:
 - Every write is made inside a change that ends by recomputing a case, or in one of the few functions that src/main.stet lists, which enter a person, recompute or schedule a case, or keep accounts and views. That a change writes only to its own case is only tested.
-- A viewer's request never makes such a change, or gets the table of notices or a person's victims. That a viewer's query for `notice_requested` shows no more than that is only tested.
+- A viewer's request never makes such a change, or gets the table of notices, a person's victims or those who are owed a notice. That a viewer's query for `notice_requested` and `notice_due` shows no more than that is only tested.
 - A caller's scope is exactly the units on their account, or every unit for an admin. The functions that give one person's credits, holds or victims are only called after that person's unit has been checked, as below.
 
 **Checked on every call,** apart from the SQL that found the rows. A failed check gives 500:
 - Nobody who is listed, shown or changed is from outside the caller's units. Only an admin reaches the account routes.
-- Everyone on a release list or a transfer list is in custody. A second query of the holds confirms that nobody on a release list is held, and that everyone on a transfer list is. It shares no condition on holds with the list's own query, only the limit to the caller's units.
+- Everyone on a release list or a transfer list is in custody. A second query of the holds confirms that nobody on a release list is held, and that everyone on a transfer list is. It shares no condition on holds with the list's own query, only the limit to the caller's units. The same query confirms that nobody on the due list is held.
 
 **Checked by the database at every commit,** whoever makes it. It refuses:
-- a release under an active hold, a transfer without one, and a new notice about a held person
+- a release under an active hold, a transfer without one, and a new notice or try about a held person
 - a departure before the stored release date, or before the sentence, less its credits, has been served
 - a stored late flag that disagrees with the victims, the holds and the log. It goes by the stored release date and days of notice, and a past release may keep its flag after a withdrawal
+- a stored day from which a victim is owed a notice, which the due list goes by, that disagrees with the holds, the withdrawals, the log or the deadline. For a notice that's owed at once, it only checks that the day is no later than the usual one, or than the day that the person left
+- a victim with no email, phone or address
 - a change to the details, dates or flag of someone who has left
-- deleting or rewording a logged notice
+- deleting or rewording a logged notice or try, or turning a try into a notice
 - a new or changed booking number that's the same as another record's. If two writes race, this relies on both being serializable, as all of the service's are
 
-**Only tested:** signing in, reading a case's facts and saving its release date, comparing the stored deadline with today to show the flag, that valid requests are accepted and a list leaves nobody out, keeping the log of notices to the caller's units, who may see a view, that no count or refusal gives away another unit's people (apart from ids and booking numbers, as NOTES.md says), the morning's recomputation, which booking numbers are the same and that only one of two racing clerks gets a number, the letter's words, that the widest filter on any field is quick, and sending, logging and retrying mail through outages, crashes and rejections after the body, with waits that grow to a day. Generated stories of one person's case compare the lists, the mails and the flag with a plain model. `SMTP_LOGIN` and TLS are tested against a small relay in test/relay.py, but mail has never gone to a real one.
+**Only tested:** signing in, reading a case's facts and saving its release date, comparing the stored days with today to show the flag, the due list and `notice_due`, the due list's order and fields, when a contact is refused, that contacts leave the waits between mails alone, upgrading an earlier build's records, that valid requests are accepted and a list leaves nobody out, keeping the log of notices to the caller's units, who may see a view, that no count or refusal gives away another unit's people (apart from ids and booking numbers, as NOTES.md says), the morning's recomputation, which booking numbers are the same and that only one of two racing clerks gets a number, the letter's words, that the widest filter on any field is quick, and sending, logging and retrying mail through outages, crashes and rejections after the body, with waits that grow to a day. Generated stories of one person's case compare the lists, the due list, the mails and the flag with a plain model. `SMTP_LOGIN` and TLS are tested against a small relay in test/relay.py, but mail has never gone to a real one.
 
 **Limits of mail.** Holds are checked for the last time just before the relay is given a mail's final line, so a hold that's placed in that instant can't stop it. After a crash at that point, or if the relay doesn't confirm a mail, it's sent again, so a victim can get copies. "Sent" means that the relay accepted it, and later bounces aren't seen.
 
