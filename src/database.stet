@@ -306,6 +306,9 @@ pub Migrations is db.Schema {
 
     // A victim was told in time if a timely notice comes after the last that named another date.
     // This finds both in one pass, since Postgres would repeat a nested search for every notice.
+    //
+    // Tie every table in a rule to the inmate's id, even where the victim's implies it. Otherwise
+    // writes to all cases take turns, and under load some fail.
     db_rules.always(
       "knew_in_time_or_flagged",
       "inmate",
@@ -318,7 +321,9 @@ pub Migrations is db.Schema {
             where victim.inmate_id = inmate.id and victim.withdrawn_on is null and (
               select max(notice.id) filter (where inmate.release_date - notice.sent_on >= inmate.notice_days)
                 > coalesce(max(notice.id) filter (where notice.release_date <> inmate.release_date), 0)
-              from notice where notice.victim_id = victim.id and notice.tried_on is null) is not true)
+              from notice
+              where notice.inmate_id = inmate.id and notice.victim_id = victim.id
+                and notice.tried_on is null) is not true)
             then release_date - late_after = notice_days
           else late_after is null or status <> 'in_custody'
         end
@@ -359,10 +364,14 @@ pub Migrations is db.Schema {
               or (
                 select max(notice.id) filter (where notice.sent_on is not null)
                   > coalesce(max(notice.id) filter (where notice.release_date <> inmate.release_date), 0)
-                from notice where notice.victim_id = victim.id and notice.tried_on is null)
+                from notice
+                where notice.inmate_id = victim.inmate_id and notice.victim_id = victim.id
+                  and notice.tried_on is null)
               then victim.owed_from is null
             when inmate.status <> 'in_custody' then victim.owed_from <= inmate.left_on
-            when exists (select 1 from notice where victim_id = victim.id and tried_on is null)
+            when exists (
+              select 1 from notice
+              where inmate_id = victim.inmate_id and victim_id = victim.id and tried_on is null)
               then inmate.release_date - victim.owed_from >= inmate.notice_days + 7
             else inmate.release_date - victim.owed_from = inmate.notice_days + 7
           end)
