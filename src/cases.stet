@@ -36,6 +36,7 @@ pub data Victim {
   email: Text?,
   notices: List<Notice>,
   retry_at: Moment? = none,
+  saved_owed_from: Date? = none,
 }
 
 // A case as it stands `today`. Its inmate's row is locked.
@@ -194,37 +195,41 @@ fn custody_of(edit tx: Tx, scope: Scope, inmate: Inmate) -> Custody {
   }
 }
 
-data VictimRow is Row { id: Int, name: Text, email: Text?, retry_at: Moment? }
-data NoticeRow is Row { victim_id: Int, release_date: Date, sent_on: Date? }
+data VictimRow is Row {
+  id: Int,
+  name: Text,
+  email: Text?,
+  retry_at: Moment?,
+  owed_from: Date?,
+  release_dates: List<Date>,  // This and `days_sent` have an item for each of their notices.
+  days_sent: List<Date?>,
+}
+
+fn VictimRow.victim(self) -> Victim {
+  Victim {
+    id: @id,
+    name: @name,
+    email: @email,
+    notices: List.filled_by(@release_dates.size, at => Notice {
+      release_date: @release_dates[at],
+      sent_on: @days_sent[at],
+    }),
+    retry_at: @retry_at,
+    saved_owed_from: @owed_from,
+  }
+}
 
 fn victims_of(edit tx: Tx, scope: Scope, id: Int) -> List<Victim> {
   rows = tx.all<VictimRow>("""
-    select id, name, email, retry_at from {scope.victims_of(id)}
-    where withdrawn_on is null order by id
+    select victim.id, name, email, retry_at, owed_from, release_dates, days_sent
+    from {scope.victims_of(id)} victim, lateral (
+      select coalesce(array_agg(release_date order by id), array[]::date[]) as release_dates,
+        coalesce(array_agg(sent_on order by id), array[]::date[]) as days_sent
+      from {scope.notices_of(id)} notice
+      where notice.victim_id = victim.id and notice.tried_on is null) notices
+    where victim.withdrawn_on is null order by victim.id
     """)
-  if rows.is_empty() { return [] }
-
-  logged = tx.all<NoticeRow>("""
-    select victim_id, release_date, sent_on from {scope.notices_of(id)}
-    where tried_on is null order by id
-    """)
-  with_notices(rows, logged)
-}
-
-fn with_notices(rows: [VictimRow], logged: [NoticeRow]) -> List<Victim> {
-  var by_victim = Map<Int, List<Notice>>()
-  for row in logged {
-    notice = Notice { release_date: row.release_date, sent_on: row.sent_on }
-    by_victim.get_or_insert(row.victim_id, []).push(notice)
-  }
-
-  rows.map(row => Victim {
-    id: row.id,
-    name: row.name,
-    email: row.email,
-    notices: by_victim.swap_remove(row.id) else [],
-    retry_at: row.retry_at,
-  })
+  rows.map(row => row.victim())
 }
 
 // Reads the case of an inmate whose row is locked, with the release date that it has today.
@@ -250,17 +255,18 @@ pub fn current(edit tx: Tx, scope: Scope, inmate: Inmate) -> Case {
   case
 }
 
-// A case's victims have at most three days between them, so this sends a statement for each day.
+// A case's victims have at most three days between them, so this sends a statement for each new
+// day.
 fn save_owed_from(edit tx: Tx, scope: Scope, case: Case) {
   var ids_by_day = Map<Date?, List<Int>>()
   for victim in case.victims {
-    ids_by_day.get_or_insert(case.owed_from(victim), []).push(victim.id)
+    day = case.owed_from(victim)
+    if day != victim.saved_owed_from { ids_by_day.get_or_insert(day, []).push(victim.id) }
   }
 
   for day, ids in ids_by_day {
-    tx.execute("""
-      update {scope.victims_of(case.inmate.id)} set owed_from = {day}
-      where id = any({ids}) and owed_from is distinct from {day}
+    tx.must_change("""
+      update {scope.victims_of(case.inmate.id)} set owed_from = {day} where id = any({ids})
       """)
   }
 }

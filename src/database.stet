@@ -332,11 +332,13 @@ pub Migrations is db.Schema {
 
     // A victim is owed a notice from `owed_from` on, or not at all if that's null. For one who has
     // had a notice it's a day that has come, and here that's the day they registered.
+    //
+    // It has no index. With one, each mail would write to every index on victims, and so conflict
+    // with the mails about other people.
     db.step(
       "add_owed_from",
       """
         alter table victim add column owed_from date;
-        create index victim_owed on victim (owed_from) where owed_from is not null;
         update victim set owed_from = least(
           inmate.release_date - inmate.notice_days - 7,
           (select victim.registered_on from notice where notice.victim_id = victim.id limit 1))

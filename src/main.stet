@@ -95,6 +95,10 @@ fn main() {
   // Transactions behave as if they ran one at a time, across all copies of the server. So what a
   // handler has checked is still true when it commits.
   var opened = db.open_from_settings(db.all_serializable())
+
+  // Changes to neighboring cases conflict, since they share index pages. On a busy machine a mail
+  // can lose all of the usual 10 to 16 tries, and then has to wait for its retry.
+  opened.max_attempts = 40
   opened.migrate<database.Migrations>()
 
   with Db = opened, settings.Given = settings.give(our_office) {
