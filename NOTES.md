@@ -1,8 +1,7 @@
 # Notes
 
 ## Open questions
-- **Should a loss that moves a date overnight reach the due list before 05:00?** This needs someone who is still in custody after their date. Like every list, the due list and the late flag show the old date until the morning's recomputation. A contact is checked against the new one, as a release is, so one that names the old date gets 409 `date_changed`. One that names the new date brings the record and its flag up to date early. The alternative is to recompute such cases at midnight, which would also mail their victims then.
-- **May a contact's note be left out, or be longer?** It's required, and has 1 to 200 characters, like a credit's reason. The alternative is to allow a contact with no note.
+- **Should the log of notices show a victim's corrected details?** The ticket on corrections asks for them wherever the service gives a victim's details, but rule 5 keeps the log as it was, and the rule wins. So `GET /notices` still shows the `email` that a mail went to, and the name in its `body`, and a contact's note stays as it was typed. That's also how a clerk can tell that a mail went to the wrong person. The alternative is to keep the old details stored, but hide them or mark them as old in that list, which means rewording rule 5.
 
 ## Rules that must always hold
 1. Nobody with an active outside hold is released, put on a release list or named in a release notice, whatever a saved view says. They are on the transfer list, and nobody is transferred without such a hold.
@@ -17,21 +16,27 @@
 10. Every victim who is owed a notice is on the due list, and nobody else is.
 11. Recording a contact never changes that day's late flag, either way.
 12. The due list never names a person who is held, or who is outside the caller's units.
+13. A correction to a victim never changes the day on which they were told.
+14. After a correction, no mail to that victim is begun at an email that it replaced or removed.
 
 ## Other rules
 - Every date is by the office's clock. A 30-day sentence that starts on 1 March ends on 31 March.
 - Every record needs a start and a number of days, so there's none for a person with no sentence yet, or with a life sentence.
 - A sentence is *served on a day* if it ends on or before that day, by the credits in effect on that day. If it isn't served today, the release date is the first later day on which it is, by all that has been entered. If it is, the date is the first of the unbroken run of served days that reaches today. Lists, views, letters and the late flag all go by this date.
 - So a loss that takes effect after the release date moves it only when that day comes, and only if the person is still in custody and it leaves them time to serve.
+- Until 05:00, every list, the due list and the late flag show the date from before such a loss. A contact is checked against the new one, as a release is, so one that names the old date gets 409 `date_changed`, and one that names the new date brings the record and its flag up to date early.
 - A release date is recomputed at every change to its record, before a departure, a mail or a contact, and at 05:00. A missed morning is made up when the server starts.
 - A credit is never edited or removed. An opposite credit undoes it.
 - A hold is active until a clerk lifts it. If that's after the sentence has ended, the release date is the day it was lifted.
 - The release list has everyone in custody who isn't held, and the transfer list everyone who is, however far off their date. A transfer can't be recorded before that date.
-- Once a person has left, their record and its late flag can't be changed, though a victim may still withdraw, and a contact may be recorded. After a release that was recorded by mistake, the person is entered again, under a new booking number.
+- Once a person has left, their record and its late flag can't be changed, though a victim may still withdraw or be corrected, and a contact may be recorded. After a release that was recorded by mistake, the person is entered again, under a new booking number.
 - The required days of notice are the setting NOTICE_DAYS, which is 30 unless it's set.
 - A victim has at least one of an email, a phone and an address. Victims may share a phone or an address. One with no email is never mailed, and otherwise counts like any other.
+- A clerk may correct a victim's name, email, phone and address, even under a hold. A correction gets 409 `already_withdrawn` if the victim has withdrawn, or else 400 if the result couldn't be registered, or else 409 `registered` if another of that person's current victims has the email, in any letter case.
+- A corrected victim keeps their id, notices and tries, so one who knows the date isn't mailed again. The list of victims, the due list and each new mail have the corrected details.
 - A *notice* is a logged mail, or a contact that reached the victim. Such a contact is *confirmed*, and so is a mail that the relay accepted. A contact that didn't reach them is a *try*, and no notice.
 - A clerk may record a contact by any method, for any victim, on any day. It's dated that day. It gets 409 and isn't logged if the person is held (`held`), or else if the victim has withdrawn (`already_withdrawn`), or else if it doesn't name the release date (`date_changed`).
+- A contact's note is required, and has 1 to 200 characters.
 - Take a victim's notices after the last one that named a date other than the release date. If any is confirmed, the victim *knows the date*, and was told on the earliest such day. The late flag goes by that day.
 - So when the date moves, whichever way, a victim has to be told again, and the release is flagged if that's too late. If it moves back before they've had a notice of another date, they still know it.
 - A victim who doesn't know the date is *owed a notice*, unless they've withdrawn or the person is held. That starts 7 days before the deadline, or at once if they've had an earlier notice, and lasts past a release. They're on the due list, and are mailed if they have an email.
@@ -44,6 +49,8 @@
 - A refused login doesn't stop the mail. It's tried once for each waiting victim, every 5 minutes.
 - If a victim's logged mails keep going unconfirmed, the wait is at least 30 minutes after the second, and doubles with each one, up to a day. That holds for a new date too.
 - A contact changes neither those waits nor the victim's `mail_failure`.
+- Any change to a victim's email, even to its letter case or back to an earlier one, clears `mail_failure` and ends the wait. No mail that was begun before it counts as a failure after it, or toward the growing waits. Other corrections leave the failure and the wait alone.
+- A mail that's under way when its victim's name or email is corrected is dropped and written again, unless the relay already has all of it. Then it stays in the log, and is a confirmed notice if the relay accepts it. One person's mails go one at a time, so a mail to the new email waits for that attempt to end.
 - A new NOTICE_DAYS applies to everyone in custody when the server starts.
 - A view is private unless it's shared. Every staff member can read a shared view's name and filter, and its owner or an admin can change it.
 - Someone outside the caller's units gets 404. A clerk can only enter or move a person into their own units. Units' names are matched exactly.
