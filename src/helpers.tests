@@ -117,6 +117,9 @@ pub fn add_phone_victim(inmate: Str, name: Str) -> Text {
   "{inmate}/victims/{admin().post("{inmate}/victims", body).int_at("id")}"
 }
 
+// Corrects the victim at this path.
+pub fn correct(victim: Str, body: Str) { expect admin().patch(victim, body).status() == 204 }
+
 pub fn contact_json(release_day: Int, reached: Bool = true, method: Str = "phone") -> Text {
   json.object()
     .put("method", method)

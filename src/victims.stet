@@ -7,7 +7,7 @@ import time { Date }
 import server/db { Page, Tx }
 import server/http { Created }
 import server/verbs { Verbs }
-import ./access { Clerk }
+import ./access { Clerk, Scope }
 import ./api { Added, Line, Paging }
 import ./cases
 import ./mailing { Failure }
@@ -16,6 +16,7 @@ import ./office
 pub fn add_routes(edit router: http.Router<Text>) {
   router.change("POST /inmates/:id/victims", register_victim)
   router.query("GET /inmates/:id/victims", list_victims)
+  router.change("PATCH /inmates/:id/victims/:victim_id", correct_victim)
   router.change("POST /inmates/:id/victims/:victim_id/withdraw", withdraw_victim)
 }
 
@@ -23,23 +24,28 @@ const max_per_inmate = 1_000
 
 type Email = Text where smtp.Address.parse(it) is not none, "must be an email address"
 
-data NewVictim { name: Line, email: Email? = none, phone: Line? = none, address: Line? = none }
+data Details { name: Line, email: Email? = none, phone: Line? = none, address: Line? = none }
   where email is not none or phone is not none or address is not none,
     "must have an email, a phone or an address"
 
-NewVictim is Json
+Details is Json
+Details is Row
 
-fn register_victim(clerk: Clerk, edit tx: Tx, id: Int, new: NewVictim) -> Created<Added> {
+// Two of a person's current victims can't share an email, whatever its letter case.
+fn require_unregistered(edit tx: Tx, scope: Scope, id: Int, email: Email?, own_id: Int? = none) {
+  twin = tx.one<Int>("""
+    select id from {scope.victims_of(id)} where lower(email) = lower({email}) and withdrawn_on is null
+    """)
+  if twin is not none and twin != own_id {
+    fail error.conflict("That address is registered.", code: "registered")
+  }
+}
+
+fn register_victim(clerk: Clerk, edit tx: Tx, id: Int, new: Details) -> Created<Added> {
   cases.change(edit tx, clerk.scope(), id, same => {
     victims = clerk.scope().victims_of(id)
     api.require_room(same.one<Int>("select count(*) from {victims}"), max_per_inmate)
-    twin = same.one<Int>("""
-      select id from {victims} where lower(email) = lower({new.email}) and withdrawn_on is null
-      """)
-    if twin is not none {
-      fail error.conflict("That address is registered.", code: "registered")
-    }
-
+    require_unregistered(edit same, clerk.scope(), id, new.email)
     api.created(same.execute_one<Added>("""
       insert into {victims} (name, email, phone, address, registered_on, registered_by)
       values ({new.name}, {new.email}, {new.phone}, {new.address}, {office.today()},
@@ -69,15 +75,32 @@ fn list_victims(clerk: Clerk, edit tx: Tx, id: Int, paging: Paging) -> Page<List
   tx.page<ListedVictim>(clerk.scope().victims_of(id), "id", paging.page())
 }
 
+fn require_current(edit tx: Tx, scope: Scope, id: Int, victim_id: Int) {
+  victim = error.found(tx.find<ListedVictim>(scope.victims_of(id), victim_id))
+  if victim.withdrawn_on is not none {
+    fail error.conflict("That victim has withdrawn already.", code: "already_withdrawn")
+  }
+}
+
+data Editable is Row { id: Int, details: Details }
+
+// This works on a closed case too, since a notice is still owed after a release.
+fn correct_victim(clerk: Clerk, edit tx: Tx, id: Int, victim_id: Int, patch: http.Patch<Details>) {
+  scope = clerk.scope()
+  cases.amend(edit tx, scope, id, (same, _) => {
+    require_current(edit same, scope, id, victim_id)
+    before = error.found(same.find<Editable>(scope.victims_of(id), victim_id))
+    after = Editable { id: victim_id, details: patch.applied_to(before.details) }
+    require_unregistered(edit same, scope, id, after.details.email, own_id: victim_id)
+    same.save(scope.victims_of(id), before, after)
+  })
+}
+
 // This works on a closed case too, where it stops a notice that's still owed.
 fn withdraw_victim(clerk: Clerk, edit tx: Tx, id: Int, victim_id: Int) {
   scope = clerk.scope()
   cases.amend(edit tx, scope, id, (same, _) => {
-    victim = error.found(same.find<ListedVictim>(scope.victims_of(id), victim_id))
-    if victim.withdrawn_on is not none {
-      fail error.conflict("That victim has withdrawn already.", code: "already_withdrawn")
-    }
-
+    require_current(edit same, scope, id, victim_id)
     same.must_change("""
       update {scope.victims_of(id)}
       set withdrawn_on = {office.today()}, withdrawn_by = {clerk.account.id}, owed_from = null

@@ -1,8 +1,10 @@
 import json
+import tasks
 import server/scenarios { becomes_true, checkpoint, day, kill, move_clock, start, wait }
 import ./helpers {
-  add_phone_victim, add_staff, add_victim, admin, book_in, contact, give_credit, has_notice_due,
-  is_late, lift, names, put_on_hold, save_view, wait_for_mail, with_server,
+  add_phone_victim, add_staff, add_victim, admin, book_in, contact, correct, date_of, give_credit,
+  has_notice_due, is_late, lift, mails, names, names_day, pass, put_on_hold, send_out, save_view,
+  wait_for_mail, with_server,
 }
 
 with scenarios
@@ -142,5 +144,196 @@ test "only the unit's clerks see who the victims are" {
     expect names(add_staff("ann", "clerk", ["C"]), "{lee}/victims") == "vi"
     expect add_staff("bo", "viewer", ["C"]).get("{lee}/victims").status() == 403
     expect add_staff("cy", "clerk", ["D"]).get("{lee}/victims").status() == 404
+  })
+}
+
+// The name, email, phone and address of the person's first victim, as JSON.
+fn first_details(inmate: Str) -> Text {
+  listed = admin().get("{inmate}/victims")
+  ["name", "email", "phone", "address"].map(field => listed.json_at("items.0.{field}")).join(" ")
+}
+
+test "a correction keeps what it leaves out, and a null removes a way to reach the victim" {
+  with_server(() => {
+    lee = book_in(admin(), "Lee")
+    vi = add_victim(lee, "vi")
+    for (body, expected) in [
+      (`{}`, `"vi" "vi@example.org" null null`),
+      (`{"name":"Vi","address":"1 Elm St"}`, `"Vi" "vi@example.org" null "1 Elm St"`),
+      (`{"email":null,"phone":"555-0100"}`, `"Vi" null "555-0100" "1 Elm St"`),
+      (`{"address":null}`, `"Vi" null "555-0100" null`),
+      (`{"email":"v@example.org","phone":null}`, `"Vi" "v@example.org" null null`),
+    ] {
+      correct(vi, body)
+      expect first_details(lee) == expected
+    }
+  })
+}
+
+test "a correction is checked as a new victim would be, and changes nothing if it's refused" {
+  with_server(() => {
+    lee = book_in(admin(), "Lee")
+    (vi, _) = (add_victim(lee, "vi"), add_victim(lee, "wu"))
+    before = admin().get("{lee}/victims").body
+    for body in [
+      `{"name":null}`,
+      `{"name":" "}`,
+      `{"name":"V","email":null}`,
+      `{"name":"V","email":"vi"}`,
+      `{"email":"a@example.org\r\nBcc: b@example.org"}`,
+      `{"phone":""}`,
+      `{"address":"1\n2"}`,
+      json.object().put("address", "é".repeat(201)).finish(),
+      `{"name":"V","mail_failure":null}`,
+      `{"id":2}`,
+      `null`,
+    ] {
+      expect admin().patch(vi, body).status() == 400
+    }
+
+    expect admin().patch(vi, `{"name":"V","email":"wu@example.org"}`).status() == 409
+
+    // Vi isn't Kim's victim.
+    expect admin().patch("{book_in(admin(), "Kim")}/victims/1", `{"name":"V"}`).status() == 404
+    expect admin().get("{lee}/victims").body == before
+  })
+}
+
+test "a victim who knows the date isn't mailed again, and hears of the next at the new email" {
+  with_server(() => {
+    (since, lee) = (checkpoint(), book_in(admin(), "Lee", days: 35))
+    vi = add_victim(lee, "vi")
+    wait_for_mail(since, "vi", "April 5")
+    pass(10)
+    correct(vi, `{"email":"moved@example.org"}`)
+    pass(0)
+    listed = admin().get("{lee}/victims")
+    expect listed.int_at("items.size") == 1 and vi == "{lee}/victims/{listed.int_at("items.0.id")}"
+    expect listed.text_at("items.0.email") == "moved@example.org"
+    expect since.outgoing_calls("MAIL").size == 1
+    expect names(admin(), "/notices/due") == "" and not is_late(lee)
+
+    pass(1)
+    give_credit(lee, 2)
+    pass(0)
+    expect mails(since, "moved") is [only] and names_day(only, 33)
+    expect mails(since, "vi").size == 1
+  })
+}
+
+test "the log keeps a mail as it was sent, whatever is corrected" {
+  with_server(() => {
+    since = checkpoint()
+    vi = add_victim(book_in(admin(), "Lee", days: 35), "vi")
+    wait_for_mail(since, "vi", "April 5")
+    before = admin().get("/notices").body
+    correct(vi, `{"name":"Vi Roe","email":"moved@example.org"}`)
+    pass(1)
+    expect admin().get("/notices").body == before
+  })
+}
+
+test "the due list has the corrected details and the earlier tries, and a first email is mailed" {
+  with_server(() => {
+    (since, lee) = (checkpoint(), book_in(admin(), "Lee", days: 50))
+    pat = add_phone_victim(lee, "Pat Poe")
+    pass(13)
+    expect contact(pat, 50, reached: false) == "done"
+    pass(1)
+    correct(pat, `{"name":"Pat Roe","phone":"555-0199"}`)
+    due = admin().get("/notices/due")
+    expect due.text_at("items.0.name") == "Pat Roe" and due.text_at("items.0.phone") == "555-0199"
+    expect due.text_at("items.0.text").starts_with("Dear Pat Roe")
+    expect due.text_at("items.0.last_tried_on") == "{date_of(13)}"
+
+    pass(1)
+    correct(pat, `{"email":"pat@example.org"}`)
+    wait_for_mail(since, "pat", "Dear Pat Roe")
+    expect names(admin(), "/notices/due") == ""
+    pass(35)
+    expect send_out(lee, "release") == "done" and not is_late(lee)
+  })
+}
+
+test "a victim whose email is removed is never mailed, and keeps their last way to be reached" {
+  with_server(() => {
+    (since, lee) = (checkpoint(), book_in(admin(), "Lee", days: 50))
+    body = `{"name":"Vi","email":"vi@example.org","phone":"555-0100"}`
+    vi = "{lee}/victims/{admin().post("{lee}/victims", body).int_at("id")}"
+    pass(1)
+    correct(vi, `{"email":null}`)
+    expect admin().patch(vi, `{"phone":null,"name":"Vi Roe"}`).status() == 400
+    expect first_details(lee) == `"Vi" null "555-0100" null`
+
+    pass(11)
+    expect names(admin(), "/notices/due") == ""
+    pass(1)
+    expect admin().get("/notices/due").json_at("items.0.email") == "null"
+    pass(37)
+    expect names(admin(), "/notices/due") == "Vi" and since.outgoing_calls("MAIL").is_empty()
+  })
+}
+
+test "a victim who is given an email under a hold is mailed once it's lifted" {
+  with_server(() => {
+    (since, lee) = (checkpoint(), book_in(admin(), "Lee", days: 50))
+    pat = add_phone_victim(lee, "pat")
+    pass(1)
+    hold = put_on_hold(lee)
+    pass(13)
+    correct(pat, `{"email":"pat@example.org"}`)
+    pass(2)
+    expect since.outgoing_calls("MAIL").is_empty() and names(admin(), "/notices/due") == ""
+
+    lift(hold)
+    pass(0)
+    expect mails(since, "pat") is [only] and names_day(only, 50)
+  })
+}
+
+test "only the unit's clerks correct a current victim, to an email that no other has" {
+  with_server(() => {
+    lee = book_in(admin(), "Lee")
+    (vi, noor) = (add_victim(lee, "vi"), add_victim(lee, "noor"))
+    (ann, capitals) = (add_staff("ann", "clerk", ["C"]), `{"email":"VI@example.org"}`)
+    taken = ann.patch(noor, capitals)
+    expect taken.status() == 409 and taken.text_at("code") == "registered"
+    expect ann.patch(vi, capitals).status() == 204
+    expect add_staff("bo", "viewer", ["C"]).patch(vi, capitals).status() == 403
+    expect add_staff("cy", "clerk", ["D"]).patch(vi, capitals).status() == 404
+
+    _ = ann.post("{vi}/withdraw", "")
+    gone = ann.patch(vi, `{"name":"V"}`)
+    expect gone.status() == 409 and gone.text_at("code") == "already_withdrawn"
+    correct(noor, `{"email":"vi@example.org"}`)
+
+    // Another person's victim may have it too.
+    correct(add_victim(book_in(admin(), "Kim"), "wu"), `{"email":"vi@example.org"}`)
+  })
+}
+
+test "of two victims who are given one email at once, only one gets it" {
+  with_server(() => {
+    lee = book_in(admin(), "Lee")
+    victims = [add_victim(lee, "vi"), add_victim(lee, "wu")]
+    simulate(only: [], () => {
+      replies = tasks.map_index(2, i => admin().patch(victims[i], `{"email":"xi@example.org"}`))
+      expect replies.map(reply => reply.status()).sorted() == [204, 409]
+      expect replies.any(reply => reply.contains("registered"))
+    })
+  })
+}
+
+test "two clerks who act at once keep each other's corrections, and leave a way to reach a victim" {
+  with_server(() => {
+    lee = book_in(admin(), "Lee")
+    vi = add_victim(lee, "vi")
+    simulate(only: [], () => {
+      _ = tasks.all(() => correct(vi, `{"name":"Vi"}`), () => correct(vi, `{"phone":"555-0100"}`))
+      expect first_details(lee) == `"Vi" "vi@example.org" "555-0100" null`
+
+      removals: [Str] = [`{"email":null}`, `{"phone":null}`]
+      expect tasks.map_index(2, i => admin().patch(vi, removals[i]).status()).sorted() == [204, 400]
+    })
   })
 }
