@@ -8,8 +8,8 @@ import server/scenarios {
 }
 import server/test_db
 import ./helpers {
-  add_victim, admin, book_in, contact, give_credit, is_late, lift, mails, put_on_hold,
-  wait_for_mail, with_server,
+  add_victim, admin, book_in, contact, correct, give_credit, is_late, lift, mails, names, pass,
+  put_on_hold, send_out, wait_for_mail, with_server,
 }
 
 with scenarios
@@ -112,6 +112,68 @@ test "an address that the relay refuses is shown to clerks, and tried again the 
     expect mails(since, "vi").is_empty()
     move_clock(day)
     wait_for_mail(since, "vi", "April 3")
+  })
+}
+
+fn first_failure(inmate: Str) -> Text {
+  admin().get("{inmate}/victims").json_at("items.0.mail_failure")
+}
+
+test "a correction ends the wait for a retry only if it changes the email" {
+  new_name = each("works", "Noor")
+  with_server(() => {
+    lee = book_in(admin(), "Lee", days: 35)
+    set_peer("smtp", :status(550))
+    noor = add_victim(lee, "noor")
+    expect has_failure(lee, "refused")
+
+    set_peer("smtp", :ok)
+    since = checkpoint()
+    correct(noor, `{"phone":"555-0100","email":"noor@example.org"}`)
+    correct(noor, `{"name":"Noor Roe","address":"1 Elm St"}`)
+    expect consistently(5s, () => since.outgoing_calls("MAIL").is_empty())
+    due = admin().get("/notices/due")
+    expect due.text_at("items.0.phone") == "555-0100"
+    expect due.text_at("items.0.mail_failure") == "refused"
+
+    correct(noor, `{"email":"` + new_name + `@example.org"}`)
+    expect first_failure(lee) == "null"
+    wait_for_mail(since, new_name, "April 5")
+    expect first_failure(lee) == "null" and names(admin(), "/notices/due") == ""
+    pass(35)
+    expect send_out(lee, "release") == "done" and not is_late(lee)
+    expect since.outgoing_calls("MAIL").size == 1
+  })
+}
+
+test "removing an email that failed clears its failure, and ends the retries" {
+  with_server(() => {
+    (since, lee) = (checkpoint(), book_in(admin(), "Lee", days: 35))
+    set_peer("smtp", :status(550))
+    noor = add_victim(lee, "noor")
+    expect has_failure(lee, "refused")
+
+    set_peer("smtp", :ok)
+    correct(noor, `{"email":null,"phone":"555-0100"}`)
+    pass(2)
+    expect first_failure(lee) == "null" and mails(since, "noor").is_empty()
+  })
+}
+
+test "a victim whose email is corrected after a late release is told of it, and it stays late" {
+  with_server(() => {
+    (since, lee) = (checkpoint(), book_in(admin(), "Lee", days: 35))
+    set_peer("smtp", :status(550))
+    noor = add_victim(lee, "noor")
+    pass(35)
+    expect send_out(lee, "release") == "done" and is_late(lee)
+    pass(1)
+    expect has_failure(lee, "refused") and names(admin(), "/notices/due") == "noor"
+
+    set_peer("smtp", :ok)
+    correct(noor, `{"email":"works@example.org"}`)
+    wait_for_mail(since, "works", "was released on Monday, April 5")
+    expect names(admin(), "/notices/due") == "" and is_late(lee)
   })
 }
 

@@ -93,6 +93,11 @@ fn correct_victim(clerk: Clerk, edit tx: Tx, id: Int, victim_id: Int, patch: htt
     after = Editable { id: victim_id, details: patch.applied_to(before.details) }
     require_unregistered(edit same, scope, id, after.details.email, own_id: victim_id)
     same.save(scope.victims_of(id), before, after)
+    if after.details.email != before.details.email {
+      same.must_change("""
+        update {scope.victims_of(id)} set mail_failure = null, retry_at = null where id = {victim_id}
+        """)
+    }
   })
 }
 
