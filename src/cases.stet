@@ -34,6 +34,7 @@ pub data Victim {
   id: Int,
   name: Text,
   email: Text?,
+  email_version: Int = 0,  // Each change to the email adds one.
   notices: List<Notice>,
   retry_at: Moment? = none,
   saved_owed_from: Date? = none,
@@ -199,6 +200,7 @@ data VictimRow is Row {
   id: Int,
   name: Text,
   email: Text?,
+  email_version: Int,
   retry_at: Moment?,
   owed_from: Date?,
   release_dates: List<Date>,  // This and `days_sent` have an item for each of their notices.
@@ -210,6 +212,7 @@ fn VictimRow.victim(self) -> Victim {
     id: @id,
     name: @name,
     email: @email,
+    email_version: @email_version,
     notices: List.filled_by(@release_dates.size, at => Notice {
       release_date: @release_dates[at],
       sent_on: @days_sent[at],
@@ -221,7 +224,7 @@ fn VictimRow.victim(self) -> Victim {
 
 fn victims_of(edit tx: Tx, scope: Scope, id: Int) -> List<Victim> {
   rows = tx.all<VictimRow>("""
-    select victim.id, name, email, retry_at, owed_from, release_dates, days_sent
+    select victim.id, name, email, email_version, retry_at, owed_from, release_dates, days_sent
     from {scope.victims_of(id)} victim, lateral (
       select coalesce(array_agg(release_date order by id), array[]::date[]) as release_dates,
         coalesce(array_agg(sent_on order by id), array[]::date[]) as days_sent

@@ -379,5 +379,15 @@ pub Migrations is db.Schema {
           end)
         """,
     ),
+
+    // A victim's `email_version` counts the changes to their email, and a mail's is the one that it
+    // went to. The address alone wouldn't show that it was changed and changed back.
+    db.step(
+      "add_email_versions",
+      """
+        alter table victim add column email_version bigint not null default 0;
+        alter table notice add column email_version bigint not null default 0
+        """,
+    ),
   ]
 }

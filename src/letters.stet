@@ -5,7 +5,14 @@ import ./cases { Case, Inmate, Victim }
 
 pub const subject: Str = "Notice of release from custody"
 
-pub data Letter { inmate_id: Int, victim_id: Int, email: Text, release_date: Date, text: Text }
+pub data Letter {
+  inmate_id: Int,
+  victim_id: Int,
+  email: Text,
+  email_version: Int,
+  release_date: Date,
+  text: Text,
+}
 
 // Returns the letter that a victim is owed today, if any.
 pub fn owed_to(case: Case, victim: Victim) -> Letter? {
@@ -15,6 +22,7 @@ pub fn owed_to(case: Case, victim: Victim) -> Letter? {
     letter.inmate_id == case.inmate.id
       and letter.victim_id == victim.id
       and victim.email == some(letter.email)
+      and letter.email_version == victim.email_version
       and letter.release_date == case.inmate.release_date
   }
 
@@ -28,6 +36,7 @@ pub fn owed_to(case: Case, victim: Victim) -> Letter? {
     inmate_id: case.inmate.id,
     victim_id: victim.id,
     email: try victim.email,
+    email_version: victim.email_version,
     release_date: case.inmate.release_date,
     text: text_for(case.inmate, victim.name, case.today),
   }

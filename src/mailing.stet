@@ -56,7 +56,7 @@ claim every unconfirmed: Int { 0s < wait_after_repeat(unconfirmed) <= 24h }
 
 type Outcome = sent(notice_id: Int, at: Moment) | failed(Failure) | no_longer_owed
 
-data Attempt { victim_id: Int, outcome: Outcome }
+data Attempt { victim_id: Int, email_version: Int, outcome: Outcome }
 data DueInmate is Row { id: Int }
 
 pub fn Mailer.run(self) {
@@ -66,7 +66,11 @@ pub fn Mailer.run(self) {
     "mail_due_at",
     once_per: "mail_attempts",
     next_letter,
-    job => Attempt { victim_id: job.value.victim_id, outcome: @send(job.value) },
+    job => Attempt {
+      victim_id: job.value.victim_id,
+      email_version: job.value.email_version,
+      outcome: @send(job.value),
+    },
     save_attempt,
     jobs.Options { try_timeout: mail.try_timeout },
     pace: :one_peer,
@@ -124,8 +128,8 @@ fn failed(letter: Letter, failure: Failure, cause: error.Error) -> Outcome {
   :failed(failure)
 }
 
-// The relay may have been slow, so this looks again for a hold, a withdrawal or a new date. It
-// returns the logged notice's id.
+// The relay may have been slow, so this looks again for a hold, a withdrawal, a new date or
+// corrected details. It returns the logged notice's id.
 fn log_if_still_owed(edit tx: Tx, letter: Letter) -> Int? {
   scope = access.scope_for_jobs()
   cases.amend(edit tx, scope, letter.inmate_id, (same, inmate) => {
@@ -134,17 +138,21 @@ fn log_if_still_owed(edit tx: Tx, letter: Letter) -> Int? {
     if (try letters.owed_to(case, victim)) != letter { return none }
     put_off_next_repeat(edit same, scope, letter)
     same.execute_one<Int>("""
-      insert into {scope.notices_of(letter.inmate_id)} (victim_id, email, release_date, body)
-      values ({letter.victim_id}, {letter.email}, {letter.release_date}, {letter.text}) returning id
+      insert into {scope.notices_of(letter.inmate_id)}
+        (victim_id, email, email_version, release_date, body)
+      values ({letter.victim_id}, {letter.email}, {letter.email_version}, {letter.release_date},
+        {letter.text})
+      returning id
       """)
   })
 }
 
 // This is saved with the notice, so it holds even if the attempt is cut short. Only mails count,
-// since a contact says nothing of the relay.
+// since a contact says nothing of the relay, and only those since the email last changed.
 fn put_off_next_repeat(edit tx: Tx, scope: access.Scope, letter: Letter) {
-  mails =
-    scope.notices_of(letter.inmate_id).where("victim_id = {letter.victim_id} and method = 'email'")
+  mails = scope.notices_of(letter.inmate_id).where("""
+    victim_id = {letter.victim_id} and method = 'email' and email_version = {letter.email_version}
+    """)
   unconfirmed = row.required(tx.one<Int>("""
     select count(*) from {mails}
     where id > (select coalesce(max(id), 0) from {mails} sent where sent.sent_at is not null)
@@ -171,11 +179,13 @@ fn save_attempt(edit tx: Tx, found: DueInmate?, attempt: Attempt) {
           where id = {attempt.victim_id}
           """)
       }
-      :failed(failure) => same.must_change("""
+
+      // This changes nothing if the email was corrected during the attempt.
+      :failed(failure) => same.execute("""
         update {scope.victims_of(id)}
         set mail_failure = {failure},
           retry_at = greatest(retry_at, {Clock.now() + failure.retry_after})
-        where id = {attempt.victim_id}
+        where id = {attempt.victim_id} and email_version = {attempt.email_version}
         """)
       :no_longer_owed => {}
     }

@@ -288,31 +288,52 @@ test "trouble that lasts costs a victim one mail a day, and they're told within 
   })
 }
 
-// The scenes' own relay can only refuse a mail before its body, so this plays one by hand. It
-// returns false if the server doesn't call within 5 seconds.
-fn reject_mail_after_body() -> Bool {
+// Each answer that a relay gives up to the end of a mail, and what the server says next.
+const conversation: [(Str, Str)] = [
+  ("250-relay\r\n250 STARTTLS", "STARTTLS"),
+  ("220 go ahead", "EHLO"),
+  ("250 relay", "MAIL FROM"),
+  ("250 ok", "RCPT TO"),
+  ("250 ok", "DATA"),
+  ("354 go ahead", "\r\n.\r\n"),
+]
+
+// The scenes' own relay can only refuse a mail before its body, so this plays one by hand, until
+// the server has said `last`. It returns all that the server said after its greeting, or none if it
+// doesn't call within 5 seconds.
+fn play_relay_until(last: Str) -> Text? {
   listen_at("relay", 2525)
-  if write("relay", "220 relay\r\n", 5s)[0].end is :refused { return false }
-  for (answer, next) in [
-    ("250-relay\r\n250 STARTTLS", "STARTTLS"),
-    ("220 go ahead", "EHLO"),
-    ("250 relay", "MAIL FROM"),
-    ("250 ok", "RCPT TO"),
-    ("250 ok", "DATA"),
-    ("354 go ahead", "\r\n.\r\n"),
-    ("554 5.7.1 message rejected", "QUIT"),
-  ] {
-    expect write("relay", "{answer}\r\n", 5s)[0].body.contains(next)
+  if write("relay", "220 relay\r\n", 5s)[0].end is :refused { return none }
+  var heard = ""
+  for (answer, next) in conversation {
+    said = write("relay", "{answer}\r\n", 5s)[0].body
+    expect said.contains(next)
+    heard.add(said)
+    if next == last { break }
   }
 
+  heard
+}
+
+fn end_mail(answer: Str) {
+  expect write("relay", "{answer}\r\n", 5s)[0].body.contains("QUIT")
+}
+
+fn reject_mail_after_body() -> Bool {
+  if play_relay_until("\r\n.\r\n") is none { return false }
+  end_mail("554 5.7.1 message rejected")
   true
+}
+
+fn use_relay_by_hand() {
+  kill()
+  start(["SMTP=127.0.0.1:2525"])
+  listen_at("relay", 2525)
 }
 
 test "a mail that's rejected after its body is logged once a try, with waits that grow to a day" {
   with_server(() => {
-    kill()
-    start(["SMTP=127.0.0.1:2525"])
-    listen_at("relay", 2525)
+    use_relay_by_hand()
     lee = book_in(admin(), "Lee", days: 35)
     _ = add_victim(lee, "vi")
     expect reject_mail_after_body()
@@ -330,9 +351,7 @@ test "a mail that's rejected after its body is logged once a try, with waits tha
 
 test "neither a try nor a call changes the waits between failed mails" {
   with_server(() => {
-    kill()
-    start(["SMTP=127.0.0.1:2525"])
-    listen_at("relay", 2525)
+    use_relay_by_hand()
     lee = book_in(admin(), "Lee", days: 35)
     vi = add_victim(lee, "vi")
     expect reject_mail_after_body()
@@ -347,6 +366,95 @@ test "neither a try nor a call changes the waits between failed mails" {
       expect not reject_mail_after_body()
       move_clock(15s)
       expect reject_mail_after_body()
+    }
+  })
+}
+
+// Returns whom the relay was to send it to, and what it said.
+fn accept_mail() -> Text {
+  heard = play_relay_until("\r\n.\r\n") else panic("no mail was begun")
+  end_mail("250 queued")
+  wait(1s)
+  heard
+}
+
+test "a failure at an email that was changed while the relay was slow doesn't count" {
+  (slow_at, answer) = each(
+    ("RCPT TO", "550 5.1.1 no such user"),
+    ("RCPT TO", "451 4.3.0 try later"),
+    ("\r\n.\r\n", "554 5.7.1 message rejected"),
+  )
+  final = each("works", "noor")
+  with_server(() => {
+    use_relay_by_hand()
+    lee = book_in(admin(), "Lee", days: 35)
+    noor = add_victim(lee, "noor")
+    expect play_relay_until(slow_at) is some(heard) and heard.contains("<noor@example.org>")
+    for name in ["works", final] { correct(noor, `{"email":"` + name + `@example.org"}`) }
+    end_mail(answer)
+    wait(1s)
+    expect first_failure(lee) == "null"
+
+    expect accept_mail().contains("<{final}@example.org>")
+    expect first_failure(lee) == "null" and names(admin(), "/notices/due") == ""
+  })
+}
+
+test "a mail whose email is changed before its last line is dropped, and goes to the new one" {
+  with_server(() => {
+    use_relay_by_hand()
+    noor = add_victim(book_in(admin(), "Lee", days: 35), "noor")
+    expect play_relay_until("DATA") is not none
+    correct(noor, `{"email":"moved@example.org"}`)
+    expect not write("relay", "354 go ahead\r\n", 5s).any(said => said.body.contains("\r\n.\r\n"))
+
+    expect accept_mail().contains("<moved@example.org>")
+    log = admin().get("/notices")
+    expect log.int_at("items.size") == 1 and log.text_at("items.0.email") == "moved@example.org"
+  })
+}
+
+test "a failure counts if the email was left alone while the relay was slow" {
+  with_server(() => {
+    use_relay_by_hand()
+    lee = book_in(admin(), "Lee", days: 35)
+    noor = add_victim(lee, "noor")
+    expect play_relay_until("RCPT TO") is not none
+    correct(noor, `{"name":"Noor Roe","email":"noor@example.org"}`)
+    end_mail("550 5.1.1 no such user")
+    expect has_failure(lee, "refused") and not reject_mail_after_body()
+  })
+}
+
+test "a mail that the relay has in full before a correction is a notice once it's accepted" {
+  with_server(() => {
+    use_relay_by_hand()
+    noor = add_victim(book_in(admin(), "Lee", days: 35), "noor")
+    expect play_relay_until("\r\n.\r\n") is not none
+    correct(noor, `{"email":"moved@example.org"}`)
+    end_mail("250 queued")
+    expect not reject_mail_after_body() and names(admin(), "/notices/due") == ""
+    expect admin().get("/notices").text_at("items.0.email") == "noor@example.org"
+  })
+}
+
+test "the waits between failed mails begin again at a new email, and grow again" {
+  final = each("other", "vi")
+  with_server(() => {
+    use_relay_by_hand()
+    lee = book_in(admin(), "Lee", days: 35)
+    vi = add_victim(lee, "vi")
+    for _ in 0..2 {
+      expect reject_mail_after_body()
+      for pause in [5m, 30m, 1h] {
+        expect has_failure(lee, "not_delivered")
+        move_clock(pause - 15s)
+        expect not reject_mail_after_body()
+        move_clock(15s)
+        expect reject_mail_after_body()
+      }
+
+      for name in ["between", final] { correct(vi, `{"email":"` + name + `@example.org"}`) }
     }
   })
 }
@@ -381,7 +489,7 @@ fn test_mailer() -> Mailer {
 
 // The test sends the letter itself, so that it can change the case after the letter was written.
 test "a letter is dropped if its case changes before the relay takes it" {
-  change = each("nothing", "hold", "withdrawal", "credit", "call")
+  change = each("nothing", "hold", "withdrawal", "credit", "call", "name", "no email")
   with_server(() => {
     (since, lee) = (checkpoint(), book_in(admin(), "Lee", days: 30))
     set_peer("smtp", :down)
@@ -399,6 +507,8 @@ test "a letter is dropped if its case changes before the relay takes it" {
         "withdrawal" => _ = admin().post("{victim}/withdraw", "")
         "credit" => give_credit(lee, 1)
         "call" => expect contact(victim, 30) == "done"
+        "name" => correct(victim, `{"name":"Vi Roe"}`)
+        "no email" => correct(victim, `{"email":null,"phone":"555-0100"}`)
         else => {}
       }
 

@@ -95,7 +95,9 @@ fn correct_victim(clerk: Clerk, edit tx: Tx, id: Int, victim_id: Int, patch: htt
     same.save(scope.victims_of(id), before, after)
     if after.details.email != before.details.email {
       same.must_change("""
-        update {scope.victims_of(id)} set mail_failure = null, retry_at = null where id = {victim_id}
+        update {scope.victims_of(id)}
+        set email_version = email_version + 1, mail_failure = null, retry_at = null
+        where id = {victim_id}
         """)
     }
   })
