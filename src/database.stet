@@ -389,5 +389,17 @@ pub Migrations is db.Schema {
         alter table notice add column email_version bigint not null default 0
         """,
     ),
+
+    // A mail is logged before the relay can accept it, so this stops one to a replaced email.
+    db_rules.on_insert(
+      "mail_is_to_current_email",
+      "notice",
+      """
+        new.email is null or exists (
+          select 1 from victim
+          where victim.inmate_id = new.inmate_id and victim.id = new.victim_id
+            and victim.email = new.email)
+        """,
+    ).ignorable(),
   ]
 }

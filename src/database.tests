@@ -5,8 +5,8 @@ import server/db { Db }
 import server/scenarios { checkpoint }
 import server/test_db
 import ./helpers {
-  add_phone_victim, add_victim, admin, book_in, contact, give_credit, is_late, lift, put_on_hold,
-  wait_for_mail, with_server, with_upgraded_server,
+  add_phone_victim, add_victim, admin, book_in, contact, correct, give_credit, is_late, lift,
+  put_on_hold, wait_for_mail, with_server, with_upgraded_server,
 }
 
 with scenarios
@@ -190,6 +190,7 @@ test "no write leaves a victim off the due list, or on it when they aren't owed 
 
     expect contact(pat, 20) == "done"
     expect leaves_list_wrong("update victim set owed_from = registered_on")
+    expect outcome_of("update victim set email = 'pat@example.org'") == "saved"
     expect leaves_list_wrong("""
       insert into notice (inmate_id, victim_id, email, release_date, body, logged_at)
       values (1, 1, 'pat@example.org', '2027-03-22', 'another date', now() + interval '1 second')
@@ -251,6 +252,19 @@ test "the log can't be altered, or have a new notice about a held person" {
   })
 }
 
+test "no mail is logged to an email that was replaced or removed" {
+  correction = each(`{"email":"VI@example.org"}`, `{"email":null,"phone":"555-0100"}`)
+  with_server(() => {
+    since = checkpoint()
+    vi = add_victim(book_in(admin(), "Lee", days: 20), "vi")
+    wait_for_mail(since, "vi", "Lee")
+    correct(vi, correction)
+    expect log_again().contains("mail_is_to_current_email")
+    correct(vi, `{"email":"vi@example.org"}`)
+    expect log_again() == "saved"
+  })
+}
+
 test "a logged contact can't be altered, and a mail can't become one" {
   with_server(() => {
     _ = add_phone_victim(book_in(admin(), "Lee", days: 20), "pat")
@@ -268,6 +282,7 @@ test "a logged contact can't be altered, and a mail can't become one" {
       expect outcome.contains("notice_is_only_confirmed")
     }
 
+    expect outcome_of("update victim set email = 'pat@example.org'") == "saved"
     expect outcome_of("""
       insert into notice (inmate_id, victim_id, email, release_date, body, logged_at)
       values (1, 1, 'pat@example.org', '2027-03-21', 'never confirmed', now() + interval '1 second')

@@ -86,6 +86,10 @@ data Editable is Row { id: Int, details: Details }
 
 // This works on a closed case too, since a notice is still owed after a release.
 fn correct_victim(clerk: Clerk, edit tx: Tx, id: Int, victim_id: Int, patch: http.Patch<Details>) {
+  // The day that a victim was told comes from the log, which a correction only reaches to recompute
+  // the case.
+  claim never uses Scope.notices except [cases.recompute]
+
   scope = clerk.scope()
   cases.amend(edit tx, scope, id, (same, _) => {
     require_current(edit same, scope, id, victim_id)
