@@ -27,6 +27,9 @@ type Step =
   | register_by_phone
   | call(Position)
   | call_in_vain(Position)
+  | correct_name(Position)
+  | correct_email(Position)
+  | remove_email(Position)
   | withdraw
   | change_unit
   | pass(Days)
@@ -42,11 +45,14 @@ data Told { release_day: Int, on_day: Int }
 data Registered {
   name: Text,
   path: Text,
-  has_email: Bool,
-  mail_count: Int = 0,
+  mailbox: Text?,  // Their email is this, at example.org.
   told: List<Told> = [],
   tried_on: List<Int> = [],
   has_withdrawn: Bool = false,
+}
+
+fn Registered.email_json(self) -> Text {
+  @mailbox.map(mailbox => json.quote("{mailbox}@example.org")) else "null"
 }
 
 // What's fixed when Lee leaves.
@@ -66,6 +72,8 @@ data Story {
   holds: List<Text> = [],
   last_lifted: Int = 0,
   victims: List<Registered> = [],
+  corrections: Int = 0,
+  mail_counts: Map<Text, Int> = Map(),  // for each mailbox that has been a victim's
   is_relay_down: Bool = false,
   ending: Ending? = none,
 }
@@ -149,13 +157,38 @@ fn Story.register(edit self, has_email: Bool) {
   way = if has_email { ("email", "{name}@example.org") } else { ("phone", "555-0100") }
   body = json.object().put("name", name).put(way.0, way.1).finish()
   if @send("POST", "{@lee}/victims", body) is some(path) {
-    @victims.push(Registered { name, path, has_email })
+    @victims.push(Registered { name, path, mailbox: if has_email { name } else { none } })
   }
 }
 
 // Position 0 is the victim who registered last.
+fn Story.index_of(self, position: Int) -> Int { @victims.size - 1 - position % @victims.size }
+
+// Gives a victim a phone, and whatever `change` makes of their name and mailbox. It's given a word
+// that's new to the story.
+fn Story.correct(edit self, position: Int, change: fn(edit Registered, Text)) {
+  at = @index_of(position)
+  var victim = copy @victims[at]
+  @corrections += 1
+  change(edit victim, "corrected{@corrections}")
+  body =
+    "\{\"name\":{json.quote(victim.name)},\"email\":{victim.email_json()},\"phone\":\"555-0100\"}"
+
+  was_late = is_late(@lee)
+  expect @outsider.patch(victim.path, body).status() == 404
+  reply = @clerk.patch(victim.path, body)
+  if victim.has_withdrawn {
+    expect reply.text_at("code") == "already_withdrawn"
+  } else {
+    expect reply.status() == 204
+    @victims[at] = victim
+  }
+
+  expect is_late(@lee) == was_late
+}
+
 fn Story.call(edit self, position: Int, reached: Bool) {
-  at = @victims.size - 1 - position % @victims.size
+  at = @index_of(position)
   (path, body) = ("{@victims[at].path}/notices", contact_json(@release_day(), reached))
   was_late = is_late(@lee)
   expect @outsider.post(path, body).status() == 404
@@ -195,6 +228,9 @@ fn Story.play(edit self, step: Step) {
     :register_by_phone => @register(has_email: false)
     :call(position) => @call(position, reached: true)
     :call_in_vain(position) => @call(position, reached: false)
+    :correct_name(position) => @correct(position, (victim, word) => victim.name = word)
+    :correct_email(position) => @correct(position, (victim, word) => victim.mailbox = word)
+    :remove_email(position) => @correct(position, (victim, _) => victim.mailbox = none)
     :withdraw => if @victims.find_where(victim => not victim.has_withdrawn) is some(first) {
       expect @outsider.post("{@victims[first].path}/withdraw", "").status() == 404
       expect @clerk.post("{@victims[first].path}/withdraw", "").status() == 204
@@ -226,20 +262,22 @@ fn Story.play(edit self, step: Step) {
   wait(3s + 600ms * @victims.size)
 }
 
-// Each victim who was owed a mail has had just one, with the right day, and nobody else has had
-// any.
+// Each victim who was owed a mail has had just one, with the right name and day, and no other
+// mailbox has had any.
 fn Story.check_mail(edit self) {
   named_day = @ending.map(ending => ending.on_day) else @release_day()
   for at in 0..@victims.size {
-    received = mails(@since, @victims[at].name)
-    if @is_owed_notice(@victims[at]) and @victims[at].has_email and not @is_relay_down {
-      expect received.last() is some(text) and names_day(text, named_day)
-      @victims[at].mail_count += 1
+    mailbox = @victims[at].mailbox else continue
+    _ = @mail_counts.get_or_insert(mailbox, 0)
+    if @is_owed_notice(@victims[at]) and not @is_relay_down {
+      text = mails(@since, mailbox).last() else panic("no mail came")
+      expect names_day(text, named_day) and text.contains("Dear {@victims[at].name},")
+      @mail_counts.increment(mailbox)
       @victims[at].told.push(Told { release_day: @release_day(), on_day: @today })
     }
-
-    expect received.size == @victims[at].mail_count
   }
+
+  for mailbox, count in @mail_counts { expect mails(@since, mailbox).size == count }
 
   expect @clerk.get("/notices").int_at("items.size")
     == @victims.sum(victim => victim.told.size + victim.tried_on.size)
@@ -250,6 +288,7 @@ fn Story.check_due_list(self) {
   expect list.int_at("items.size") == owed.size
   for at, victim in owed {
     expect list.text_at("items.{at}.name") == victim.name
+    expect list.json_at("items.{at}.email") == victim.email_json()
     expect list.text_at("items.{at}.deadline") == "{date_of(@release_day() - 30)}"
     expect list.json_at("items.{at}.last_tried_on")
       == (victim.tried_on.last().map(on_day => "\"{date_of(on_day)}\"") else "null")
@@ -288,6 +327,7 @@ fn tell(steps: [Step]) -> Ending? {
     }
 
     story.play(:register)
+    story.check_mail()
     for step in steps {
       story.play(step)
       story.check_mail()
@@ -407,6 +447,31 @@ test "a story in which calls alone keep the release in time, as its date moves a
   expect ending == Ending { status: "released", on_day: 45, release_day: 45, is_late: false }
 }
 
+test "a story in which victims are corrected before and after they're told, and it stays in time" {
+  ending = tell([
+    :register_by_phone,
+    :toggle_relay,
+    :pass(8),
+    :correct_email(1),
+    :correct_name(0),
+    :toggle_relay,
+    :hold,
+    :correct_email(0),
+    :lift,
+    :correct_email(1),
+    :credit(1),
+    :pass(20),
+    :remove_email(0),
+    :correct_email(1),
+    :serve_out,
+    :release,
+    :correct_email(0),
+    :withdraw,
+    :correct_name(1),
+  ])
+  expect ending == Ending { status: "released", on_day: 44, release_day: 44, is_late: false }
+}
+
 // A unit, with its own staff and a record of every kind.
 fn set_up_unit(name: Str) -> Customer {
   clerk = add_staff("{name}-clerk", "clerk", [name])
@@ -424,6 +489,7 @@ fn set_up_unit(name: Str) -> Customer {
     by_post = `{"name":"Pat the victim","phone":"555-0100 ` + name + `","address":"1 Elm St"}`
     pat = "{inmate}/victims/{clerk.post("{inmate}/victims", by_post).int_at("id")}"
     _ = clerk.post("{pat}/notices", contact_json(0, reached: false))
+    _ = clerk.patch(pat, `{"address":"2 Elm St"}`)
     if kind.starts_with("held") {
       _ = clerk.post("{inmate}/holds", `{"agency":"Pine","reason":"warrant"}`)
     }
