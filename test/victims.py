@@ -13,9 +13,10 @@ VICTIMS = 1_000
 LONGEST = "\U00020000" * 200
 
 
-def call(path, body=None):
+def call(path, body=None, method=None):
     request = urllib.request.Request(
         f"http://127.0.0.1:{os.environ['PORT']}{path}",
+        method=method,
         data=None if body is None else json.dumps(body).encode(),
         headers={"authorization": f"Bearer {TOKEN}", "content-type": "application/json"},
     )
@@ -57,6 +58,23 @@ def contact_about(path):
     return {"method": "phone", "release_date": call(path)["release_date"], "reached": True, "note": LONGEST}
 
 
+# Two clerks give an email to victims who are owed a notice, while the mailer writes to the ones before.
+def check_corrections(path, ids):
+    def correct(id):
+        longest = "\U00020001" * 200
+        details = {"name": longest, "email": f"{id:064}@example.org", "phone": longest, "address": longest}
+        call(f"{path}/victims/{id}", details, "PATCH")
+
+    with concurrent.futures.ThreadPoolExecutor(2) as pool:
+        list(pool.map(correct, ids[::50]))
+    deadline = time.monotonic() + 120
+    while victims_on("/notices/due") != sorted(set(ids) - set(ids[::50])):
+        assert time.monotonic() < deadline, open("server.log").read()[-2000:]
+        time.sleep(0.5)
+    mailed = [notice["email"] for notice in call("/notices?limit=200")["items"] if notice["email"]]
+    assert sorted(mailed) == [f"{id:064}@example.org" for id in ids[::50]]
+
+
 def check_most_victims():
     path = enter(LONGEST)
     victim = {"name": LONGEST, "phone": LONGEST, "address": LONGEST}
@@ -72,6 +90,7 @@ def check_most_victims():
 
     call(f"{path}/credits", {"days": 1, "reason": "work"})
     assert victims_on("/notices/due") == ids
+    check_corrections(path, ids)
     call(f"{path}/holds", {"agency": "Pine County", "reason": "warrant"})
     assert victims_on("/notices/due") == []
 
@@ -87,6 +106,7 @@ def check_long_log():
     call(f"{path}/credits", {"days": 1, "reason": "work"})
     assert victims_on("/notices/due") == [victim]
     call(f"{path}/victims/{victim}/notices", contact_about(path))
+    call(f"{path}/victims/{victim}", {"name": LONGEST}, "PATCH")
     assert victims_on("/notices/due") == []
     call(f"{path}/credits", {"days": -1, "reason": "a mistake"})
     assert victims_on("/notices/due") == [victim]
