@@ -50,7 +50,7 @@
 - If a victim's logged mails keep going unconfirmed, the wait is at least 30 minutes after the second, and doubles with each one, up to a day. That holds for a new date too.
 - A contact changes neither those waits nor the victim's `mail_failure`.
 - Any change to a victim's email, even to its letter case or back to an earlier one, clears `mail_failure` and ends the wait. No mail that was begun before it counts as a failure after it, or toward the growing waits. Other corrections leave the failure and the wait alone.
-- A mail that's under way when its victim's name or email is corrected is dropped and written again, unless the relay already has all of it. Then it stays in the log, and is a confirmed notice if the relay accepts it. One person's mails go one at a time, so a mail to the new email waits for that attempt to end.
+- A mail that's under way when its victim's name or email is corrected is dropped and written again, unless the relay already has all of it. Then it stays in the log, and is a confirmed notice if the relay accepts it. One person's mails go one at a time, so a mail to the new email waits for that attempt to end, and for the other victims' turns if it was cut short.
 - A new NOTICE_DAYS applies to everyone in custody when the server starts.
 - A view is private unless it's shared. Every staff member can read a shared view's name and filter, and its owner or an admin can change it.
 - Someone outside the caller's units gets 404. A clerk can only enter or move a person into their own units. Units' names are matched exactly.

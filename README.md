@@ -52,10 +52,13 @@ Send a token as `Authorization: Bearer`. A *viewer* reads records and saves view
 | `POST /inmates/:id/credits` | clerk | `days`, which is negative for lost credit, `reason`, and optionally `effective_on`. One that's dated ahead counts toward the release date at once |
 | `POST /inmates/:id/holds`; `…/holds/:hold_id/lift` | clerk | `agency`, `reason` |
 | `GET`, `POST /inmates/:id/victims`; `POST …/victims/:victim_id/withdraw` | clerk | `name`, and at least one of `email`, `phone` and `address`. The list also shows each victim's `mail_failure` |
+| `PATCH /inmates/:id/victims/:victim_id` | clerk | Corrects any of `name`, `email`, `phone` and `address`. A field that's left out stays, and null removes one of the last three |
 | `POST /inmates/:id/release`, `…/transfer` | clerk | Records that the person has left, or refuses with 409 |
 | `POST /inmates/:id/victims/:victim_id/notices` | clerk | Records a contact: `method` (`phone`, `post` or `in_person`), the `release_date` to be told, `reached` and `note` |
 | `GET /notices` | clerk | The log of mails and contacts, newest first, each with its `method` and `recorded_by`. It takes `inmate_id` |
 | `GET /notices/due` | clerk | The victims who are owed a notice today, by `deadline`. A row has the person, how to reach the victim, `mail_failure`, `last_tried_on` and the `text` to print or read out |
+
+**Correcting a victim** works under a hold, and after the person has left. It's still the same victim, so one who knows the date isn't mailed again. **If a mail reached the wrong person, withdraw the victim and register them again,** since after a correction that mail would still count as their notice. Nobody can be registered once the person has left, so then correct the victim, tell them yourself and record the contact. The log keeps the email and the name that each mail was sent with, so take a victim's details from the list of victims or the due list.
 
 ## Filters
 A filter or a sort order can name `id`, `booking_number`, `name`, `unit`, `sentence_start`, `sentence_days`, `release_date`, `days_left`, `status` (`in_custody`, `released` or `transferred`), `left_on`, `is_held`, `held_for`, `notice_requested`, `notice_due` (one of their victims is on the due list) and `notice_late`. A filter has `=`, `!=`, `<`, `<=`, `>`, `>=`, `in`, `contains`, `starts_with`, `like`, `and`, `or` and `not`, and the dates `$today`, `$week_start` (Monday) and `$week_end`. A sort order looks like `unit,-release_date`.
@@ -69,7 +72,7 @@ A filter or a sort order can name `id`, `booking_number`, `name`, `unit`, `sente
 - A sentence that isn't served today ends on the first later day on which it is, counting credits that are dated ahead. One that's served today ended when the unbroken run of served days began. Credits never lengthen it, or end it before it began. The release date is that day, or the day that a hold was lifted if that's later.
 - While the facts stay the same, so does the release date, up to and including that date. This supposes that no hold was lifted on a day that's still ahead.
 - The decision on a release allows it exactly when no hold is active and the release date has come, and never unless the sentence is served by the credits in effect that day. A transfer is decided alike, but needs an active hold.
-- Nobody is owed a notice, and no mail is written, about a person with an active hold. Otherwise a victim is owed one exactly when they have no confirmed notice since the last that named another date. It's owed from a week before the deadline, or at once if they've had any notice. Only a victim with an email is mailed.
+- Nobody is owed a notice, and no mail is written, about a person with an active hold. Otherwise a victim is owed one exactly when they have no confirmed notice since the last that named another date. It's owed from a week before the deadline, or at once if they've had any notice. Only a victim with an email is mailed, and the letter is addressed to that email.
 - Of a person's victims who have an email, the one who has been due the longest is picked next, and only a wait for a retry puts a victim off. A letter is written whenever one of them is due, provided that the time zone's days begin when its calendar says so, which is tested.
 - The day after which a release counts as late is its deadline, unless the person is held, or every victim had a confirmed notice of the right date by then, and none of another date since.
 - A confirmed notice of the release date that's given today leaves its victim knowing the date, and doesn't change whether the release is late today. That a contact is saved as such a notice, and a try as none, is only tested.
@@ -78,6 +81,8 @@ A filter or a sort order can name `id`, `booking_number`, `name`, `unit`, `sente
 - Every write is made inside a change that ends by recomputing a case, or in one of the few functions that src/main.stet lists, which enter a person, recompute or schedule a case, or keep accounts and views. That a change writes only to its own case is only tested.
 - A viewer's request never makes such a change, or gets the table of notices, a person's victims or those who are owed a notice. That a viewer's query for `notice_requested` and `notice_due` shows no more than that is only tested.
 - A caller's scope is exactly the units on their account, or every unit for an admin. The functions that give one person's credits, holds or victims are only called after that person's unit has been checked, as below.
+
+**Proved of a correction to a victim,** in the same way: it never gets the table of notices, except to recompute the case. That recomputing only reads it, and so that the day a victim was told stays the same, is only tested.
 
 **Checked on every call,** apart from the SQL that found the rows. A failed check gives 500:
 - Nobody who is listed, shown or changed is from outside the caller's units. Only an admin reaches the account routes.
@@ -89,13 +94,14 @@ A filter or a sort order can name `id`, `booking_number`, `name`, `unit`, `sente
 - a stored late flag that disagrees with the victims, the holds and the log. It goes by the stored release date and days of notice, and a past release may keep its flag after a withdrawal
 - a stored day from which a victim is owed a notice, which the due list goes by, that disagrees with the holds, the withdrawals, the log or the deadline. For a notice that's owed at once, it only checks that the day is no later than the usual one, or than the day that the person left
 - a victim with no email, phone or address
+- logging a mail to any email but the victim's current one. A mail is logged before the relay can accept it
 - a change to the details, dates or flag of someone who has left
 - deleting or rewording a logged notice or try, or turning a try into a notice
 - a new or changed booking number that's the same as another record's. If two writes race, this relies on both being serializable, as all of the service's are
 
-**Only tested:** signing in, reading a case's facts and saving its release date, comparing the stored days with today to show the flag, the due list and `notice_due`, the due list's order and fields, when a contact is refused, that contacts leave the waits between mails alone, upgrading an earlier build's records, that valid requests are accepted and a list leaves nobody out, keeping the log of notices to the caller's units, who may see a view, that no count or refusal gives away another unit's people (apart from ids and booking numbers, as NOTES.md says), the morning's recomputation, which booking numbers are the same and that only one of two racing clerks gets a number, the letter's words, that the widest filter on any field is quick, and sending, logging and retrying mail through outages, crashes and rejections after the body, with waits that grow to a day. Generated stories of one person's case compare the lists, the due list, the mails and the flag with a plain model. `SMTP_LOGIN` and TLS are tested against a small relay in test/relay.py, but mail has never gone to a real one.
+**Only tested:** signing in, reading a case's facts and saving its release date, comparing the stored days with today to show the flag, the due list and `notice_due`, the due list's order and fields, when a contact is refused, that contacts leave the waits between mails alone, when a correction is refused, that only a changed email clears a failure and ends its wait, that a failure at the old email doesn't count against the new one, upgrading an earlier build's records, that valid requests are accepted and a list leaves nobody out, keeping the log of notices to the caller's units, who may see a view, that no count or refusal gives away another unit's people (apart from ids and booking numbers, as NOTES.md says), the morning's recomputation, which booking numbers are the same and that only one of two racing clerks gets a number, the letter's words, that the widest filter on any field is quick, and sending, logging and retrying mail through outages, crashes and rejections after the body, with waits that grow to a day. Generated stories of one person's case compare the lists, the due list, the mails and the flag with a plain model. `SMTP_LOGIN` and TLS are tested against a small relay in test/relay.py, but mail has never gone to a real one.
 
-**Limits of mail.** Holds are checked for the last time just before the relay is given a mail's final line, so a hold that's placed in that instant can't stop it. After a crash at that point, or if the relay doesn't confirm a mail, it's sent again, so a victim can get copies. "Sent" means that the relay accepted it, and later bounces aren't seen.
+**Limits of mail.** Holds and the victim's email are checked for the last time just before the relay is given a mail's final line, so a hold or a correction that's made in that instant can't stop it. A mail that was begun before a correction may still show the relay the old email, but is dropped at that check. After a crash at that point, or if the relay doesn't confirm a mail, it's sent again, so a victim can get copies. "Sent" means that the relay accepted it, and later bounces aren't seen.
 
 **Twins that are already stored.** Earlier builds took "B-1" and "B-1 " for different booking numbers. Such records stay separate, since only a clerk can tell whether they're one person, so a hold on one doesn't stop the release of the other. Any change that leaves their numbers alone works, and a clerk can correct either number to one that's free. To find them, run this in psql once the service has started:
 
