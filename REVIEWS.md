@@ -1,0 +1,31 @@
+# Reviews
+
+## 2027-01-07, at 05c9b1a
+One minor bug was found. No held person was listed for release, no late release went unflagged, and nobody saw another unit's people.
+
+### What was tried
+All of it ran on the built server, with Postgres and a small relay that offers TLS.
+- Odd bodies, emails, filters, sort orders and cursors, a stranger, each role, another unit, and repeated `Idempotency-Key`s.
+- Sixteen odd replies from the relay. A correction, a hold, a credit, a release, a withdrawal, SIGTERM and SIGKILL while a mail was under way.
+- Eight callers on two copies, for 29,000 requests. None got a 5xx, the 719 mails matched the log, and the due list and the late flags matched a plain model. Then 150 sort orders were paged, and several hundred filters were compared with the model.
+- 44,000 records, with 10,000 in custody. Each list took under 0.2 s. A new NOTICE_DAYS was applied in under a minute, even with a missed morning, a restart, a second copy or a backlog of mail.
+- One person with 1,000 victims to mail. They're mailed at two a second, and corrections stayed under 0.1 s meanwhile. This was stopped after 663 mails, with no repeat.
+- A real midnight by the office's clock, with a deadline, a first mail and a loss falling on it.
+
+Waits of minutes or more between mails, and upgrades from earlier builds, were only read and not run.
+
+### Bugs
+**1. A list that's sorted by `days_left` drops people if midnight passes between two pages.** This is minor, since it needs a page on each side of midnight.
+- *Input:* Enter five people in unit P, whose sentences start today and last 5, 5, 5, 6 and 7 days. Just before the office's midnight, get `/releases?filter=unit="P"&sort=days_left&limit=1`, which gives the first. Just after it, follow `next` to the end.
+- *Right answer:* The other four, or else a refusal of the cursor. No record changed, their order is the same on both days, and README.md says that a list leaves nobody out. With `sort=release_date`, all four come.
+- *What it did:* It gave only the last two, with 200. The two who were left out are among those due soonest. With `sort=-days_left`, the first page's person came twice.
+
+### For the owner to decide
+Each of these was seen, and none breaks a written rule. The worst is first.
+1. **A victim can be left with a wrong date, with nothing to show it.** Pat, who has only an address, is told 11 February. A mistyped sentence moves the date to 28 March, and a clerk posts the due list's letter. The sentence is put right before the clerk records that letter, so recording it gets 409 `date_changed`. Pat is then off the due list, the release on 11 February isn't late, and the log has no trace of the letter. Should a contact that named another date be logged, so that the victim is owed a new one?
+2. **A mail to a mistyped email can count as notice after the typo was corrected.** The relay has all of a mail to typo@x.org, but hasn't answered, so the victim is still on the due list. The clerk corrects the email and gets 204, and the relay then accepts the mail. The victim leaves the due list, the release isn't late, and nothing goes to the right email. The clerk had no sign that a mail had gone, and so no reason to withdraw the victim. Should a mail that's accepted after its email was replaced count?
+3. **After a release that was recorded by mistake, victims are told that the person is free.** The old record can't be reopened or held (409 `already_left`). With the person entered again and held, as NOTES.md says to, the old record's untold victim stayed on the due list and was mailed "was released on …". Should such a release be undone? If not, should NOTES.md say to withdraw those victims first?
+4. **Correcting a person's name or booking number tells no victim.** A victim was mailed about "Wrong Person", and the record was then corrected to "Right Person", with a new number. No mail went, and the release isn't late, though the victim never had a notice that named them.
+5. **A hold doesn't stop a twin whose number differs by a character with no width.** With "Z-1" held, "Z-1" followed by U+200B was entered and released. The two look the same, and the README's query for twins doesn't count them as one.
+6. **The log of notices shows details that were corrected.** `GET /notices` still gave the old email and "Dear Old", though the ticket asks for the corrected ones everywhere. This is the open question in NOTES.md.
+7. **A victim who was promised "We will write again if that date changes" may hear no more.** The person was then held, and transferred 35 days before that date. Nothing was sent, as NOTES.md says. Should the letter promise less?
