@@ -1,7 +1,7 @@
 # Reviews
 
 ## 2027-01-07, at 05c9b1a
-One minor bug was found. No held person was listed for release, no late release went unflagged, and nobody saw another unit's people.
+One minor bug was found, and one proof doesn't go through. No held person was listed for release, no late release went unflagged, and nobody saw another unit's people.
 
 ### What was tried
 All of it ran on the built server, with Postgres and a small relay that offers TLS.
@@ -19,6 +19,11 @@ Waits of minutes or more between mails, and upgrades from earlier builds, were o
 - *Input:* Enter five people in unit P, whose sentences start today and last 5, 5, 5, 6 and 7 days. Just before the office's midnight, get `/releases?filter=unit="P"&sort=days_left&limit=1`, which gives the first. Just after it, follow `next` to the end.
 - *Right answer:* The other four, or else a refusal of the cursor. No record changed, their order is the same on both days, and README.md says that a list leaves nobody out. With `sort=release_date`, all four come.
 - *What it did:* It gave only the last two, with 200. The two who were left out are among those due soonest. With `sort=-days_left`, the first page's person came twice.
+
+### A proof that doesn't go through
+On a clean clone of 05c9b1a, with Stet 20270105-b000e3838, `stet prove` proves 73 claims and leaves one "not proved yet". It's src/main.stet:46, that `Scope.victims_of` is never called with a viewer's scope, at the call in src/cases.stet:228 by way of `recompute`. `grade notes` fails too, and says that `stet prove --thorough` didn't pass, so expect the gate to be red until this is mended. Why it passed when that commit landed isn't known.
+
+The claim looks true: `recompute` first calls `lock`, which is proved never to get a viewer's scope. Once it's proved again, README.md can say so again.
 
 ### For the owner to decide
 Each of these was seen, and none breaks a written rule. The worst is first.
