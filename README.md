@@ -81,7 +81,7 @@ A filter or a sort order can name `id`, `booking_number`, `name`, `unit`, `sente
 
 **Proved of the routes and jobs,** including any that's added later. These proofs see which functions are called and with what, but not what their SQL does:
 - Every write is part of a change that ends by recomputing a case. The only exceptions are listed in src/main.stet, and they enter a person, recompute or schedule a case, or keep accounts and views. That a change writes only to its own case is only tested.
-- With a viewer's rights, no code changes a case, or reads the log of notices, a person's victims or the due list. A viewer does see `notice_requested` and `notice_due`, and it's only tested that these give away nothing more.
+- With a viewer's rights, no code changes a case, or reads the log of notices or the due list. That it never reads a person's victims is only tested for now, since that proof doesn't go through (see REVIEWS.md). A viewer does see `notice_requested` and `notice_due`, and it's only tested that these give away nothing more.
 - A caller is given exactly the units on their account, or every unit if they're an admin. One person's credits, holds or victims are only asked for after that person's unit has been checked, as below.
 - Correcting a victim doesn't touch the log of notices, except to recompute the case. It's only tested that this leaves the day on which they were told unchanged.
 
