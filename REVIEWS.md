@@ -38,7 +38,7 @@ Each of these was seen, and none breaks a written rule. The worst is first.
 ## 2027-01-07, a second review, at a63897b
 No new bug was found. The code is the same as at 05c9b1a, so the bug and the questions above still stand.
 
-**The proof above does go through at the gate's setting.** On a clean clone, with the same Stet, `stet prove --thorough` proved all 74 claims in under 5 minutes, including src/main.stet:46. Its search for that one is slow. README.md still says that it's only tested, which is now too modest.
+**The proof above does go through at the gate's setting.** On a clean clone, with the same Stet, `stet prove --thorough` proved all 74 claims in under 5 minutes, including src/main.stet:46. Its search for that one is slow. README.md still says that it's only tested, which is now too modest. `grade notes` failed once with the same words as above, and passed once `stet prove --thorough` had been run in the same folder, and on a new clone after that. Why it failed isn't known.
 
 ### What was tried
 This looked where the first review didn't. Apart from the stories and question 3, it ran on the built server, with Postgres and a small relay.
