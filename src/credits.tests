@@ -1,3 +1,4 @@
+import json
 import tasks
 import server/scenarios { becomes_true, checkpoint, day, kill, move_clock, start, wait }
 import ./helpers {
@@ -173,6 +174,61 @@ test "a held person's date looks ahead too, until a hold that's lifted after it 
     wait(3s)
     expect is_due_on(lee, 50) and is_late(lee)
     expect mails(since, "lee") is [only] and names_day(only, 50)
+  })
+}
+
+// Enters a credit with no `effective_on`.
+fn undated(inmate: Str, days: Int) -> scenarios.Reply {
+  admin().post("{inmate}/credits", json.object().put("days", days).put("reason", "work").finish())
+}
+
+fn needs_date(inmate: Str, days: Int, named_day: Int) -> Bool {
+  reply = undated(inmate, days)
+  reply.status() == 409
+    and reply.text_at("code") == "date_needed"
+    and reply.contains("{date_of(named_day)}")
+}
+
+fn days_left(inmate: Str) -> Int { admin().get(inmate).int_at("days_left") }
+
+test "a loss that's dated ahead is only undone by a credit with a date" {
+  (from_day, left, outcome) = each((77, 15, "not_due"), (70, 0, "done"))
+  from_noon(() => {
+    lee = book_in_with("lee", [(15, 0)])
+    pass(70)
+    give_credit(lee, -15, "{date_of(77)}")
+    expect needs_date(lee, 15, named_day: 77) and needs_date(lee, 10, named_day: 77)
+    expect days_left(lee) == 30 and admin().get("{lee}/credits").int_at("items.size") == 2
+
+    give_credit(lee, 15, "{date_of(from_day)}")
+    expect days_left(lee) == left and send_out(lee, "release") == outcome
+  })
+}
+
+test "a loss needs a date until a credit that's dated ahead has taken effect" {
+  from_noon(() => {
+    lee = book_in_with("lee", [(25, 0), (15, 90)])
+    pass(70)
+    expect needs_date(lee, -15, named_day: 90) and days_left(lee) == 5
+    give_credit(lee, 2)
+    expect days_left(lee) == 3
+    pass(19)
+    move_clock(11h)  // 23:00 in Chicago, and day 90 in UTC
+    expect needs_date(lee, -15, named_day: 90)
+    move_clock(1h)
+    give_credit(lee, -15)
+  })
+}
+
+test "the earliest opposite credit is named, unless there's another reason to refuse" {
+  from_noon(() => {
+    lee = book_in_with("lee", [(-1, 9), (101, 0), (-1, 0), (0, 2), (1, 3), (-1, 5), (-1, 7)])
+    expect needs_date(lee, 1, named_day: 5) and needs_date(lee, -1, named_day: 3)
+    give_credit(lee, 0)
+
+    outsider = add_staff("ann", "clerk", ["D"])
+    expect outsider.post("{lee}/credits", `{"days":1,"reason":"work"}`).status() == 404
+    expect send_out(lee, "release") == "done" and undated(lee, 1).text_at("code") == "already_left"
   })
 }
 
