@@ -232,6 +232,25 @@ test "the earliest opposite credit is named, unless there's another reason to re
   })
 }
 
+type Days = Int where -20 <= it <= 20
+
+// The mistake comes among any other credits, and the clerk only gives a date if they're asked for
+// one. The sentence is short, so that it matters which credit takes effect first.
+test "undoing any credit or loss puts the release date back" (
+  others: [(Days, Days); 2],
+  mistake: Days,
+  from_day: Days,
+) {
+  set_time_limit(120s)
+  with_server(() => {
+    lee = book_in_with("lee", [(20, 0), others[0], others[1]], days: 25)
+    before = days_left(lee)
+    give_credit(lee, mistake, "{date_of(from_day)}")
+    if undated(lee, -mistake).status() != 201 { give_credit(lee, -mistake, "{date_of(from_day)}") }
+    expect days_left(lee) == before
+  })
+}
+
 // Both dates are as the build that only counted today's credits left them.
 const dated_by_earlier_build: Sql = """
   with added as (
