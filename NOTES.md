@@ -26,7 +26,8 @@
 - So a loss that takes effect after the release date moves it only when that day comes, and only if the person is still in custody and it leaves them time to serve.
 - Until 05:00, every list, the due list and the late flag show the date from before such a loss. A contact is checked against the new one, as a release is, so one that names the old date gets 409 `date_changed`, and one that names the new date brings the record and its flag up to date early.
 - A release date is recomputed at every change to its record, before a departure, a mail or a contact, and at 05:00. A missed morning is made up when the server starts.
-- A credit is never edited or removed. An opposite credit undoes it.
+- A credit is never edited or removed. An opposite credit with the same `effective_on` undoes it.
+- A credit with no `effective_on` counts from today. It gets 409 `date_needed` while the person has one of the opposite sign that takes effect after today, even one that has been undone. The message gives the earliest such day, and every other refusal comes first. A credit of 0 has no sign.
 - A hold is active until a clerk lifts it. If that's after the sentence has ended, the release date is the day it was lifted.
 - The release list has everyone in custody who isn't held, and the transfer list everyone who is, however far off their date. A transfer can't be recorded before that date.
 - Once a person has left, their record and its late flag can't be changed, though a victim may still withdraw or be corrected, and a contact may be recorded. After a release that was recorded by mistake, the person is entered again, under a new booking number.

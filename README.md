@@ -58,6 +58,8 @@ Send a token as `Authorization: Bearer`. A *viewer* reads records and saves view
 | `GET /notices` | clerk | The log of mails and contacts, newest first, each with its `method` and `recorded_by`. It takes `inmate_id` |
 | `GET /notices/due` | clerk | The victims who are owed a notice today, by `deadline`. A row has the person, how to reach the victim, `mail_failure`, `last_tried_on` and the `text` to print or read out |
 
+**To undo a credit or a loss,** enter the opposite number of days with the same `effective_on`, which `GET /inmates/:id/credits` shows. **An opposite credit only undoes one with the same `effective_on`.** With any other, one of the two counts alone for a time, which can free a person early. So a credit with no `effective_on`, which counts from today, gets 409 `date_needed` while one of the opposite sign is still to take effect. A date that's given is taken as meant.
+
 **Correcting a victim** works under a hold, and after the person has left. It's still the same victim, so one who knows the date isn't mailed again. **If a mail reached the wrong person, withdraw the victim and register them again,** since after a correction that mail would still count as their notice. Nobody can be registered once the person has left, so then correct the victim, tell them yourself and record the contact. The log keeps the email and the name that each mail was sent with, so take a victim's details from the list of victims or the due list.
 
 ## Filters

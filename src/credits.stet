@@ -1,4 +1,6 @@
-// Sentence credits. They're only ever added, so a mistake is undone by an opposite credit.
+// Sentence credits. They're only ever added, so a mistake is undone by an opposite credit that
+// takes effect on the same day.
+import error
 import json { Json }
 import sql { Row }
 import time { Date }
@@ -9,7 +11,7 @@ import ./access { Clerk, Viewer }
 import ./api { Added, Line, Paging }
 import ./cases
 import ./office
-import ./sentences { CreditDays, RecordDate }
+import ./sentences { Credit, CreditDays, RecordDate }
 
 pub fn add_routes(edit router: http.Router<Text>) {
   router.change("POST /inmates/:id/credits", add_credit)
@@ -21,15 +23,31 @@ const max_per_inmate = 5_000
 data NewCredit is Json { days: CreditDays, reason: Line, effective_on: RecordDate? = none }
 
 fn add_credit(clerk: Clerk, edit tx: Tx, id: Int, new: NewCredit) -> Created<Added> {
-  effective_on: Date = new.effective_on else office.today()
+  today = office.today()
+  effective_on: Date = new.effective_on else today
   cases.change(edit tx, clerk.scope(), id, same => {
     credits = clerk.scope().credits_of(id)
     api.require_room(same.one<Int>("select count(*) from {credits}"), max_per_inmate)
+    if new.effective_on is none {
+      entered = same.all<Credit>("select days, effective_on from {credits}")
+      if sentences.next_opposite(entered, new.days, today) is some(day) {
+        fail error.conflict(
+          "An opposite credit takes effect on {in_digits(day)}, so this one needs an effective_on.",
+          code: "date_needed",
+        )
+      }
+    }
+
     api.created(same.execute_one<Added>("""
       insert into {credits} (days, reason, effective_on, entered_by)
       values ({new.days}, {new.reason}, {effective_on}, {clerk.account.id}) returning id
       """))
   })
+}
+
+// Writes YYYY-MM-DD. An error's message can have numbers in it, but not a Date or any other text.
+fn in_digits(date: Date) -> error.Sentence {
+  "{date.year}-{date.month / 10}{date.month % 10}-{date.day / 10}{date.day % 10}"
 }
 
 data ListedCredit is Json, Row {

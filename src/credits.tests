@@ -213,7 +213,7 @@ test "a loss needs a date until a credit that's dated ahead has taken effect" {
     give_credit(lee, 2)
     expect days_left(lee) == 3
     pass(19)
-    move_clock(11h)  // 23:00 in Chicago, and day 90 in UTC
+    move_clock(10h)  // 23:00 by daylight time in Chicago, and day 90 in UTC
     expect needs_date(lee, -15, named_day: 90)
     move_clock(1h)
     give_credit(lee, -15)
@@ -229,6 +229,21 @@ test "the earliest opposite credit is named, unless there's another reason to re
     outsider = add_staff("ann", "clerk", ["D"])
     expect outsider.post("{lee}/credits", `{"days":1,"reason":"work"}`).status() == 404
     expect send_out(lee, "release") == "done" and undated(lee, 1).text_at("code") == "already_left"
+  })
+}
+
+test "a credit with no date that races a loss that's dated ahead is stored only if it came first" {
+  with_server(() => {
+    lee = book_in(admin(), "Lee")
+    simulate(only: [], () => {
+      (is_refused, _) = tasks.all(
+        () => needs_date(lee, 15, named_day: 7),
+        () => give_credit(lee, -15, "{date_of(7)}"),
+      )
+      stored = admin().get("{lee}/credits")
+      expect stored.int_at("items.size") == if is_refused { 1 } else { 2 }
+      expect stored.int_at("items.0.days") == if is_refused { -15 } else { 15 }
+    })
   })
 }
 

@@ -133,7 +133,14 @@ fn Story.add_credit(edit self, days: Int, days_ahead: Int) {
     body = body.put("effective_on", "{date_of(@today + days_ahead)}")
   }
 
-  if @send("POST", "{@lee}/credits", body.finish()) is not none {
+  is_opposed = @credits.any(((other, from_day)) => {
+    from_day > @today and (other < 0 < days or days < 0 < other)
+  })
+
+  if days_ahead == 0 and is_opposed and @ending is none {
+    expect @outsider.post("{@lee}/credits", body.finish()).status() == 404
+    expect @clerk.post("{@lee}/credits", body.finish()).text_at("code") == "date_needed"
+  } else if @send("POST", "{@lee}/credits", body.finish()) is not none {
     @credits.push((days, @today + days_ahead))
   }
 }

@@ -109,6 +109,32 @@ fn Sentence.end_with(self, earned: Int, reached: Date, served_since: Date) -> Da
   if end <= reached { served_since } else { end }
 }
 
+// A credit of `days` that counted from today couldn't undo one of the opposite sign that's still to
+// take effect. Returns the earliest day on which such a one does.
+pub fn next_opposite(credits: [Credit], days: CreditDays, today: Date) -> Date? {
+  claim if result is some(day) {
+    day > today and any credit in credits { credit.effective_on == day and credit.days * days < 0 }
+  }
+
+  claim every credit in credits {
+    if credit.days * days < 0 and credit.effective_on > today {
+      result is some(day) and day <= credit.effective_on
+    }
+  }
+
+  // If there's none, then undoing any of the credits leaves nothing of it, on any day from today.
+  claim every mistake in credits {
+    every day: Int {
+      if result is none and days == -mistake.days and day >= today.day_number() {
+        days_earned([mistake], day) + days == 0
+      }
+    }
+  }
+
+  ahead = credits.filter(credit => credit.effective_on > today and credit.days * days < 0)
+  (try ahead.min_by(credit => credit.effective_on.day_number())).effective_on
+}
+
 pub fn days_after(date: Date, days: Int) -> Date {
   claim result.day_number() == date.day_number() + days
 
