@@ -120,18 +120,19 @@ pub fn add_phone_victim(inmate: Str, name: Str) -> Text {
 // Corrects the victim at this path.
 pub fn correct(victim: Str, body: Str) { expect admin().patch(victim, body).status() == 204 }
 
-pub fn contact_json(release_day: Int, reached: Bool = true, method: Str = "phone") -> Text {
-  json.object()
+pub fn contact_json(release_day: Int, reached: Bool = true, method: Str = "phone", other_date: Bool? = none) -> Text {
+  var body = json.object()
     .put("method", method)
     .put("release_date", "{date_of(release_day)}")
     .put("reached", reached)
     .put("note", "a clerk's note")
-    .finish()
+  if other_date is some(given) { body = body.put("other_date", given) }
+  body.finish()
 }
 
 // Records a contact with the victim at this path. Returns the refusal's code, or "done".
-pub fn contact(victim: Str, release_day: Int, reached: Bool = true, method: Str = "phone") -> Text {
-  reply = admin().post("{victim}/notices", contact_json(release_day, reached, method))
+pub fn contact(victim: Str, release_day: Int, reached: Bool = true, method: Str = "phone", other_date: Bool? = none) -> Text {
+  reply = admin().post("{victim}/notices", contact_json(release_day, reached, method, other_date))
   if reply.status() == 204 { "done" } else { reply.text_at("code") }
 }
 

@@ -1,8 +1,9 @@
 import tasks
 import server/scenarios { checkpoint, move_clock }
 import ./helpers {
-  add_phone_victim, add_staff, add_victim, admin, book_in, contact, contact_json, give_credit,
-  is_late, mails, names_day, pass, put_on_hold, wait_for_mail, with_server,
+  add_phone_victim, add_staff, add_victim, admin, book_in, contact, contact_json, date_of,
+  give_credit, is_late, mails, names, names_day, pass, put_on_hold, send_out, wait_for_mail,
+  with_server,
 }
 
 with scenarios
@@ -153,5 +154,79 @@ test "a second call doesn't make a timely notice late, but a new date does" {
     give_credit(lee, 2)
     wait_for_mail(since, "vi", "April 8")
     expect is_late(lee) and contact(vi, 40) == "date_changed" and log_size() == 3
+  })
+}
+
+// ## Contacts that named another date
+
+test "a letter with a date that was then put right is logged, and its victim is owed another" {
+  is_called = each(true, false)
+  with_server(() => {
+    lee = book_in(admin(), "Lee", days: 35)
+    by_post = `{"name":"Pat","address":"1 Elm St"}`
+    pat = "{lee}/victims/{admin().post("{lee}/victims", by_post).int_at("id")}"
+    expect contact(pat, 35, method: "post") == "done"
+    for body in [`{"sentence_days":80}`, `{"sentence_days":35}`] {
+      pass(1)
+      expect admin().patch(lee, body).status() == 204
+    }
+
+    expect contact(pat, 80, method: "post") == "date_changed"
+    expect contact(pat, 80, method: "post", other_date: true) == "done"
+    expect admin().get("/notices").text_at("items.0.release_date") == "{date_of(80)}"
+    expect admin().get("/notices/due").text_at("items.0.release_date") == "{date_of(35)}"
+    expect log_size() == 2 and not is_late(lee)
+
+    pass(3)
+    if is_called { expect contact(pat, 35) == "done" }
+    expect names(admin(), "/notices/due") == if is_called { "" } else { "Pat" }
+    expect not is_late(lee)
+    pass(1)
+    expect is_late(lee) == not is_called
+    pass(29)
+    expect send_out(lee, "release") == "done" and is_late(lee) == not is_called
+  })
+}
+
+test "only a contact that reached a victim with another date has them mailed again" {
+  with_server(() => {
+    (since, lee) = (checkpoint(), book_in(admin(), "Lee", days: 35))
+    vi = add_victim(lee, "vi")
+    wait_for_mail(since, "vi", "April 5")
+    pass(10)
+    for (named_day, reached) in [(35, true), (80, false)] {
+      expect contact(vi, named_day, reached, other_date: true) == "done"
+      pass(0)
+      expect mails(since, "vi").size == 1 and not is_late(lee)
+    }
+
+    expect contact(vi, 80, other_date: true) == "done" and is_late(lee)
+    pass(0)
+    expect mails(since, "vi") is [_, second] and names_day(second, 35) and is_late(lee)
+
+    pass(25)
+    expect send_out(lee, "release") == "done"
+    expect contact(vi, 80, other_date: true) == "date_changed"
+  })
+}
+
+test "other_date is offered only in custody, and doesn't get past a hold or a withdrawal" {
+  reached = each(true, false)
+  with_server(() => {
+    (lee, kim) = (book_in(admin(), "Lee", days: 1), book_in(admin(), "Kim"))
+    (pat, sam) = (add_phone_victim(lee, "pat"), add_phone_victim(kim, "sam"))
+    in_custody = admin().post("{pat}/notices", contact_json(80, reached, other_date: false))
+    expect in_custody.text_at("code") == "date_changed" and in_custody.contains("other_date")
+
+    pass(1)
+    expect send_out(lee, "release") == "done"
+    has_left = admin().post("{pat}/notices", contact_json(80, reached, other_date: true))
+    expect has_left.text_at("code") == "date_changed" and not has_left.contains("other_date")
+
+    _ = admin().post("{sam}/withdraw", "")
+    expect contact(sam, 80, reached, other_date: true) == "already_withdrawn"
+    _ = put_on_hold(kim)
+    expect contact(sam, 80, reached, other_date: true) == "held"
+    expect log_size() == 0 and contact(pat, 1, reached, other_date: true) == "done"
   })
 }
