@@ -15,6 +15,7 @@ with scenarios
 type Credit = Int where -20 <= it <= 20
 type Days = Int where 1 <= it <= 20
 type Length = Int where 1 <= it <= 70
+type Shift = Int where -20 <= it <= 20
 type Position = Int where 0 <= it <= 3
 
 type Step =
@@ -27,6 +28,8 @@ type Step =
   | register_by_phone
   | call(Position)
   | call_in_vain(Position)
+  | misinform(Position, Shift)
+  | misinform_in_vain(Position, Shift)
   | correct_name(Position)
   | correct_email(Position)
   | remove_email(Position)
@@ -194,22 +197,31 @@ fn Story.correct(edit self, position: Int, change: fn(edit Registered, Text)) {
   expect is_late(@lee) == was_late
 }
 
-fn Story.call(edit self, position: Int, reached: Bool) {
+// The call names the release date, moved by `shift` days. With a shift, it has `other_date`.
+fn Story.call(edit self, position: Int, reached: Bool, shift: Int? = none) {
   at = @index_of(position)
-  (path, body) = ("{@victims[at].path}/notices", contact_json(@release_day(), reached))
+  named_day = @release_day() + (shift else 0)
+  is_wrong = named_day != @release_day()
+  path = "{@victims[at].path}/notices"
+  body = contact_json(named_day, reached, other_date: shift.map(_ => true))
   was_late = is_late(@lee)
   expect @outsider.post(path, body).status() == 404
   reply = @clerk.post(path, body)
-  expect is_late(@lee) == was_late
+  if was_late or not (reached and is_wrong) { expect is_late(@lee) == was_late }
 
   if @is_held() or @victims[at].has_withdrawn {
     expect reply.text_at("code") == if @is_held() { "held" } else { "already_withdrawn" }
     return
   }
 
+  if is_wrong and @ending is not none {
+    expect reply.text_at("code") == "date_changed"
+    return
+  }
+
   expect reply.status() == 204
   if reached {
-    @victims[at].told.push(Told { release_day: @release_day(), on_day: @today })
+    @victims[at].told.push(Told { release_day: named_day, on_day: @today })
   } else {
     @victims[at].tried_on.push(@today)
   }
@@ -235,6 +247,8 @@ fn Story.play(edit self, step: Step) {
     :register_by_phone => @register(has_email: false)
     :call(position) => @call(position, reached: true)
     :call_in_vain(position) => @call(position, reached: false)
+    :misinform(position, shift) => @call(position, reached: true, shift: shift)
+    :misinform_in_vain(position, shift) => @call(position, reached: false, shift: shift)
     :correct_name(position) => @correct(position, (victim, word) => victim.name = word)
     :correct_email(position) => @correct(position, (victim, word) => victim.mailbox = word)
     :remove_email(position) => @correct(position, (victim, _) => victim.mailbox = none)
@@ -477,6 +491,25 @@ test "a story in which victims are corrected before and after they're told, and 
     :correct_name(1),
   ])
   expect ending == Ending { status: "released", on_day: 44, release_day: 44, is_late: false }
+}
+
+test "a story in which one wrong date comes true, and another is put right too late" {
+  ending = tell([
+    :register_by_phone,
+    :misinform_in_vain(0, 3),
+    :misinform(0, -5),
+    :misinform(1, 9),
+    :credit(5),
+    :pass(11),
+    :misinform(0, 0),
+    :misinform_in_vain(1, 1),
+    :misinform(0, 1),
+    :call(0),
+    :serve_out,
+    :release,
+    :misinform(1, 1),
+  ])
+  expect ending == Ending { status: "released", on_day: 40, release_day: 40, is_late: true }
 }
 
 // A unit, with its own staff and a record of every kind.

@@ -84,12 +84,30 @@ spec fn makes_late(notices: [Notice], release: Release, today: Date) -> Bool {
     and not is_timely(notices, release)
 }
 
-// A clerk can't clear today's flag by telling a victim now, or set it by telling them again.
+// A clerk can't clear today's flag by telling a victim now, or set it by repeating the date.
 pub proof fn contact_keeps_flag(release: Release, before: [Notice], after: [Notice], today: Date) {
   require after == before + [Notice { release_date: release.date, sent_on: today }]
 
   claim makes_late(after, release, today) == makes_late(before, release, today)
   claim knows_date(after, release)
+}
+
+// Whatever date a victim is told, that can't clear today's flag. Another date sets it, if the
+// deadline has gone by.
+pub proof fn no_contact_clears_flag(
+  release: Release,
+  before: [Notice],
+  after: [Notice],
+  named: Date,
+  today: Date,
+) {
+  require after == before + [Notice { release_date: named, sent_on: today }]
+
+  claim if makes_late(before, release, today) { makes_late(after, release, today) }
+  claim if named != release.date {
+    makes_late(after, release, today)
+      == (release.date.day_number() - today.day_number() < release.notice_days)
+  }
 }
 
 // Returns the day from which a victim is owed a notice, or none if they know the date.
@@ -99,6 +117,9 @@ pub fn Release.owed_from(self, notices: [Notice], today: Date) -> Date? {
   // A notice is never put off until it's too late, and nobody is left with a wrong date for a day.
   claim if result is some(day) { @date.day_number() - day.day_number() >= @notice_days + 7 }
   claim if result is some(day) and notices.size > 0 { day.day_number() <= today.day_number() }
+
+  // Nobody who last heard another date is taken to know this one.
+  claim if notices.last() is some(latest) and latest.release_date != @date { result is not none }
 
   // A first notice isn't owed any sooner.
   claim if result is some(day) and notices.size == 0 {
