@@ -14,17 +14,18 @@
 8. Unless a record is changed, its release date stays the same up to and including that date.
 9. No entry or correction gives two records the same booking number, even when two clerks act at once.
 10. Every victim who is owed a notice is on the due list, and nobody else is.
-11. Recording a contact never changes that day's late flag, either way.
+11. Recording a contact never clears that day's late flag, and only one that reached the victim with another date can set it.
 12. The due list never names a person who is held, or who is outside the caller's units.
 13. A correction to a victim never changes the day on which they were told.
 14. After a correction, no mail to that victim is begun at an email that it replaced or removed.
+15. A victim whose latest notice named another date never counts as knowing the date.
 
 ## Other rules
 - Every date is by the office's clock. A 30-day sentence that starts on 1 March ends on 31 March.
 - Every record needs a start and a number of days, so there's none for a person with no sentence yet, or with a life sentence.
 - A sentence is *served on a day* if it ends on or before that day, by the credits in effect on that day. If it isn't served today, the release date is the first later day on which it is, by all that has been entered. If it is, the date is the first of the unbroken run of served days that reaches today. Lists, views, letters and the late flag all go by this date.
 - So a loss that takes effect after the release date moves it only when that day comes, and only if the person is still in custody and it leaves them time to serve.
-- Until 05:00, every list, the due list and the late flag show the date from before such a loss. A contact is checked against the new one, as a release is, so one that names the old date gets 409 `date_changed`, and one that names the new date brings the record and its flag up to date early.
+- Until 05:00, every list, the due list and the late flag show the date from before such a loss. A contact is checked against the new one, as a release is, so the old date counts as another date. Any contact that's logged brings the record and its flag up to date early.
 - A release date is recomputed at every change to its record, before a departure, a mail or a contact, and at 05:00. A missed morning is made up when the server starts.
 - A credit is never edited or removed. An opposite credit with the same `effective_on` undoes it.
 - A credit with no `effective_on` counts from today. It gets 409 `date_needed` while the person has one of the opposite sign that takes effect after today, even one that has been undone. The message gives the earliest such day, and every other refusal comes first. A credit of 0 has no sign.
@@ -36,10 +37,10 @@
 - A clerk may correct a victim's name, email, phone and address, even under a hold. A correction gets 409 `already_withdrawn` if the victim has withdrawn, or else 400 if the result couldn't be registered, or else 409 `registered` if another of that person's current victims has the email, in any letter case.
 - A corrected victim keeps their id, notices and tries, so one who knows the date isn't mailed again. The list of victims, the due list and each new mail have the corrected details.
 - A *notice* is a logged mail, or a contact that reached the victim. Such a contact is *confirmed*, and so is a mail that the relay accepted. A contact that didn't reach them is a *try*, and no notice.
-- A clerk may record a contact by any method, for any victim, on any day. It's dated that day. It gets 409 and isn't logged if the person is held (`held`), or else if the victim has withdrawn (`already_withdrawn`), or else if it doesn't name the release date (`date_changed`).
+- A clerk may record a contact by any method, for any victim, on any day. It's dated that day. It gets 409 and isn't logged if the person is held (`held`), or else if the victim has withdrawn (`already_withdrawn`), or else if it names another date than the release date (`date_changed`). With `other_date`, it may name any date while the person is in custody, and only then does that refusal's message mention `other_date`.
 - A contact's note is required, and has 1 to 200 characters.
 - Take a victim's notices after the last one that named a date other than the release date. If any is confirmed, the victim *knows the date*, and was told on the earliest such day. The late flag goes by that day.
-- So when the date moves, whichever way, a victim has to be told again, and the release is flagged if that's too late. If it moves back before they've had a notice of another date, they still know it.
+- So when the date moves, whichever way, a victim has to be told again, and the release is flagged if that's too late. If it moves back before they've had a notice of another date, they still know it. If it moves to the other date that their latest contact named, they've known it since that contact.
 - A victim who doesn't know the date is *owed a notice*, unless they've withdrawn or the person is held. That starts 7 days before the deadline, or at once if they've had an earlier notice, and lasts past a release. They're on the due list, and are mailed if they have an email.
 - The deadline of someone who has left goes by the days of notice that were required then.
 - A late notice never delays a release, which goes ahead and stays flagged.

@@ -54,11 +54,13 @@ Send a token as `Authorization: Bearer`. A *viewer* reads records and saves view
 | `GET`, `POST /inmates/:id/victims`; `POST …/victims/:victim_id/withdraw` | clerk | `name`, and at least one of `email`, `phone` and `address`. The list also shows each victim's `mail_failure` |
 | `PATCH /inmates/:id/victims/:victim_id` | clerk | Corrects any of `name`, `email`, `phone` and `address`. A field that's left out stays, and null removes one of the last three |
 | `POST /inmates/:id/release`, `…/transfer` | clerk | Records that the person has left, or refuses with 409 |
-| `POST /inmates/:id/victims/:victim_id/notices` | clerk | Records a contact: `method` (`phone`, `post` or `in_person`), the `release_date` to be told, `reached` and `note` |
+| `POST /inmates/:id/victims/:victim_id/notices` | clerk | Records a contact: `method` (`phone`, `post` or `in_person`), the `release_date` that it named, `reached`, `note`, and optionally `other_date` |
 | `GET /notices` | clerk | The log of mails and contacts, newest first, each with its `method` and `recorded_by`. It takes `inmate_id` |
 | `GET /notices/due` | clerk | The victims who are owed a notice today, by `deadline`. A row has the person, how to reach the victim, `mail_failure`, `last_tried_on` and the `text` to print or read out |
 
 **To undo a credit or a loss,** enter the opposite number of days with the same `effective_on`, which `GET /inmates/:id/credits` shows. **An opposite credit only undoes one with the same `effective_on`.** With any other, one of the two counts alone for a time, which can free a person early. So a credit with no `effective_on`, which counts from today, gets 409 `date_needed` while one of the opposite sign is still to take effect. A date that's given is taken as meant.
+
+**If a victim was given a wrong date,** as when the date moved after a letter was posted, record the contact with the date that it named and `"other_date": true`. If it reached them, they're owed a new notice at once, and the release is flagged if that comes too late. Without `other_date`, or once the person has left, it gets 409 `date_changed`.
 
 **Correcting a victim** works under a hold, and after the person has left. It's still the same victim, so one who knows the date isn't mailed again. **If a mail reached the wrong person, withdraw the victim and register them again,** since after a correction that mail would still count as their notice. Nobody can be registered once the person has left, so then correct the victim, tell them yourself and record the contact. The log keeps the email and the name that each mail was sent with, so take a victim's details from the list of victims or the due list.
 

@@ -528,7 +528,8 @@ fn set_up_unit(name: Str) -> Customer {
     )
     by_post = `{"name":"Pat the victim","phone":"555-0100 ` + name + `","address":"1 Elm St"}`
     pat = "{inmate}/victims/{clerk.post("{inmate}/victims", by_post).int_at("id")}"
-    _ = clerk.post("{pat}/notices", contact_json(0, reached: false))
+    _ = clerk.post("{pat}/notices", contact_json(0, reached: false, other_date: false))
+    _ = clerk.post("{pat}/notices", contact_json(9, other_date: true))
     _ = clerk.patch(pat, `{"address":"2 Elm St"}`)
     if kind.starts_with("held") {
       _ = clerk.post("{inmate}/holds", `{"agency":"Pine","reason":"warrant"}`)

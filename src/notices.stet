@@ -53,7 +53,13 @@ fn list_notices(
 
 type ContactMethod = Method where it != :email, "must be phone, post or in_person"
 
-data Contact is Json { method: ContactMethod, release_date: Date, reached: Bool, note: Line }
+data Contact is Json {
+  method: ContactMethod,
+  release_date: Date,
+  reached: Bool,
+  note: Line,
+  other_date: Bool = false,  // Log it even if the date that it named isn't the person's.
+}
 
 // This works on a closed case too, since a notice is still owed after a release.
 fn record_contact(clerk: Clerk, edit tx: Tx, id: Int, victim_id: Int, contact: Contact) {
@@ -69,7 +75,16 @@ fn record_contact(clerk: Clerk, edit tx: Tx, id: Int, victim_id: Int, contact: C
     }
 
     if contact.release_date != release.date {
-      fail error.conflict("That isn't this person's release date.", code: "date_changed")
+      if inmate.status != :in_custody {
+        fail error.conflict("That isn't this person's release date.", code: "date_changed")
+      }
+
+      if not contact.other_date {
+        fail error.conflict(
+          "That isn't this person's release date. If the contact did name it, set other_date to true.",
+          code: "date_changed",
+        )
+      }
     }
 
     now = Clock.now()
@@ -81,8 +96,8 @@ fn record_contact(clerk: Clerk, edit tx: Tx, id: Int, victim_id: Int, contact: C
     same.execute("""
       insert into {log}
         (victim_id, method, recorded_by, release_date, body, sent_at, sent_on, tried_on, logged_at)
-      values ({victim_id}, {contact.method}, {clerk.account.id}, {release.date}, {contact.note},
-        {sent_at}, {sent_at.map(at => office.date_of(at))}, {tried_on},
+      values ({victim_id}, {contact.method}, {clerk.account.id}, {contact.release_date},
+        {contact.note}, {sent_at}, {sent_at.map(at => office.date_of(at))}, {tried_on},
         (select greatest(now(), max(earlier.logged_at) + interval '1 microsecond')
           from {log} earlier where earlier.victim_id = {victim_id}))
       """)

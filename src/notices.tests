@@ -1,5 +1,5 @@
 import tasks
-import server/scenarios { checkpoint, move_clock }
+import server/scenarios { becomes_true, checkpoint, move_clock }
 import ./helpers {
   add_phone_victim, add_staff, add_victim, admin, book_in, contact, contact_json, date_of,
   give_credit, is_late, mails, names, names_day, pass, put_on_hold, send_out, wait_for_mail,
@@ -228,5 +228,33 @@ test "other_date is offered only in custody, and doesn't get past a hold or a wi
     _ = put_on_hold(kim)
     expect contact(sam, 80, reached, other_date: true) == "held"
     expect log_size() == 0 and contact(pat, 1, reached, other_date: true) == "done"
+  })
+}
+
+test "other_date logs any date on the calendar" {
+  with_server(() => {
+    pat = add_phone_victim(book_in(admin(), "Lee"), "pat")
+    for date in ["0001-01-01", "9999-12-31"] {
+      body = contact_json(0, other_date: true).replace("2027-03-01", date)
+      expect admin().post("{pat}/notices", body).status() == 204
+      expect admin().get("/notices").text_at("items.0.release_date") == date
+      expect names(admin(), "/notices/due") == "pat"
+    }
+
+    // The database's calendar has no year 0.
+    year_zero = contact_json(0, other_date: true).replace("2027", "0000")
+    expect admin().post("{pat}/notices", year_zero).status() == 400 and log_size() == 2
+  })
+}
+
+test "a victim who is told another date while their mail is under way hears the right one last" {
+  with_server(() => {
+    lee = book_in(admin(), "Lee", days: 35)
+    simulate(only: [], () => {
+      expect contact(add_victim(lee, "vi"), 80, other_date: true) == "done"
+    })
+
+    expect becomes_true(1m, () => names(admin(), "/notices/due") == "")
+    expect admin().get("/notices").text_at("items.0.release_date") == "{date_of(35)}"
   })
 }
