@@ -4,7 +4,7 @@ import server/scenarios { becomes_true, checkpoint, day, kill, move_clock, start
 import ./helpers {
   add_phone_victim, add_staff, add_victim, admin, book_in, contact, correct, date_of, give_credit,
   has_notice_due, is_late, lift, mails, names, names_day, pass, put_on_hold, send_out, save_view,
-  wait_for_mail, with_server,
+  wait_for_mail, with_server, with_upgraded_server,
 }
 
 with scenarios
@@ -335,5 +335,54 @@ test "two clerks who act at once keep each other's corrections, and leave a way 
       removals: [Str] = [`{"email":null}`, `{"phone":null}`]
       expect tasks.map_index(2, i => admin().patch(vi, removals[i]).status()).sorted() == [204, 400]
     })
+  })
+}
+
+// ## Emails that can't exist
+
+fn with_email(email: Str) -> Text {
+  json.object().put("name", "Vi").put("email", email).put("phone", "555-0100").finish()
+}
+
+test "an email with no dot after its @ is refused, even with a phone" {
+  with_server(() => {
+    lee = book_in(admin(), "Lee")
+    (vi, victims) = (add_victim(lee, "vi"), "{lee}/victims")
+    before = admin().get(victims).body
+    for body in [with_email("vi@example"), with_email("vi.roe@example")] {
+      for reply in [admin().post(victims, body), admin().patch(vi, body)] {
+        expect reply.status() == 400 and reply.text_at("field") == "email"
+      }
+    }
+
+    expect admin().get(victims).body == before
+    expect admin().post(victims, with_email("vi@mail.example.org")).status() == 201
+  })
+}
+
+// Both victims are due a mail on day 0.
+const registered_by_earlier_build: Sql = """
+  with added as (
+    insert into inmate (booking_number, name, unit, sentence_start, sentence_days, release_date,
+      notice_days, late_after, mail_due_at)
+    values ('B-1', 'Lee', 'C', '2027-03-01', 35, '2027-04-05', 30, '2027-03-06', '2027-03-01 12:00Z'))
+  insert into victim (inmate_id, name, email, registered_on, registered_by)
+  values (1, 'Vi', 'vi@example', '2027-03-01', 1), (1, 'Wu', 'wu@example.org', '2027-03-01', 1)
+  """
+
+test "such an email that's already stored works, until it's changed" {
+  with_upgraded_server(registered_by_earlier_build, () => {
+    (since, vi) = (checkpoint(), "/inmates/1/victims/1")
+    expect names(admin(), "/inmates/1/victims") == "Vi Wu"
+    expect names(admin(), "/notices/due") == "Vi Wu"
+    pass(1)
+    expect since.outgoing_calls("MAIL vi@example").size == 1 and mails(since, "wu").size == 1
+
+    correct(vi, `{"phone":"555-0199"}`)
+    correct(vi, with_email("vi@example"))
+    expect admin().patch(vi, with_email("VI@example")).status() == 400
+    expect admin().patch("/inmates/1/victims/2", with_email("vi@example")).status() == 400
+    correct(vi, `{"email":"vi@example.org"}`)
+    expect admin().patch(vi, with_email("vi@example")).status() == 400
   })
 }
