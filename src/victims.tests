@@ -360,6 +360,34 @@ test "an email with no dot after its @ is refused, even with a phone" {
   })
 }
 
+const local_parts: [Str] = ["vi", "vi.roe", "example.org", "v.i+r.oe"]
+const labels: [Str] = ["org", "localhost", "EXAMPLE", "x-1"]
+
+type Pick = Int where 0 <= it <= 3
+type LabelCount = Int where 1 <= it <= 3
+
+test "however an email is entered, it's stored and mailed only if its domain has several parts" (
+  local_part: Pick,
+  picks: [Pick; 3],
+  count: LabelCount,
+) {
+  set_time_limit(120s)
+  email = "{local_parts[local_part]}@{picks[..count].map(pick => labels[pick]).join(".")}"
+  with_server(() => {
+    since = checkpoint()
+    inmates = ["Lee", "Kim", "Max"].map(name => book_in(admin(), name, days: 38))
+    _ = admin().post("{inmates[0]}/victims", with_email(email))
+    _ = admin().patch(add_phone_victim(inmates[1], "pat"), with_email(email))
+    _ = admin().patch(add_victim(inmates[2], "wu"), with_email(email))
+    for inmate in inmates {
+      expect admin().get("{inmate}/victims").contains(email) == (count > 1)
+    }
+
+    pass(1)
+    expect since.outgoing_calls("MAIL {email}").size == if count > 1 { 3 } else { 0 }
+  })
+}
+
 // Both victims are due a mail on day 0.
 const registered_by_earlier_build: Sql = """
   with added as (
