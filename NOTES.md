@@ -35,6 +35,7 @@
 - The required days of notice are the setting NOTICE_DAYS, which is 30 unless it's set.
 - A victim has at least one of an email, a phone and an address. Victims may share a phone or an address. One with no email is never mailed, and otherwise counts like any other.
 - A clerk may correct a victim's name, email, phone and address, even under a hold. A correction gets 409 `already_withdrawn` if the victim has withdrawn, or else 400 if the result couldn't be registered, or else 409 `registered` if another of that person's current victims has the email, in any letter case.
+- A stored email with no dot after its @ is an exception: a correction may leave it out or repeat it exactly. A change to its letter case gets 400, and so does going back to it.
 - A corrected victim keeps their id, notices and tries, so one who knows the date isn't mailed again. The list of victims, the due list and each new mail have the corrected details.
 - A *notice* is a logged mail, or a contact that reached the victim. Such a contact is *confirmed*, and so is a mail that the relay accepted. A contact that didn't reach them is a *try*, and no notice.
 - A clerk may record a contact by any method, for any victim, on any day. It's dated that day. It gets 409 and isn't logged if the person is held (`held`), or else if the victim has withdrawn (`already_withdrawn`), or else if it names another date than the release date (`date_changed`). With `other_date`, it may name any date while the person is in custody, and only then does that refusal's message mention `other_date`.

@@ -114,3 +114,10 @@ A filter or a sort order can name `id`, `booking_number`, `name`, `unit`, `sente
 select array_agg(id order by id), array_agg(booking_number order by id) from inmate
 group by booking_key(booking_number) having count(*) > 1
 ```
+
+**Emails that can't exist.** Registering an email with no dot after its last @, such as `vi@example`, or changing an email to one, gets 400. Other mistyped emails can't be caught, and a mail to one counts as notice if the relay accepts it. An email with no dot that an earlier build stored is still mailed, and counts too. To find those, run this in psql. If one has been mailed, treat it as a mail that reached the wrong person, as under "Correcting a victim".
+
+```sql
+select inmate_id, id, name, email from victim
+where withdrawn_on is null and email not like '%@%.%'
+```

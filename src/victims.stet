@@ -31,6 +31,14 @@ data Details { name: Line, email: Email? = none, phone: Line? = none, address: L
 Details is Json
 Details is Row
 
+// A relay may accept mail to a domain that can't exist, which would then count as notice. This
+// isn't part of Email, since victims who were stored with such a domain still have to be read.
+fn require_dotted_domain(email: Email?) {
+  if email is some(text) and text.cut_last('@').1 is some(domain) and not domain.has('.') {
+    fail error.with_field(error.bad_request("must have a dot after its @"), "email")
+  }
+}
+
 // Two of a person's current victims can't share an email, whatever its letter case.
 fn require_unregistered(edit tx: Tx, scope: Scope, id: Int, email: Email?, own_id: Int? = none) {
   twin = tx.one<Int>("""
@@ -42,6 +50,7 @@ fn require_unregistered(edit tx: Tx, scope: Scope, id: Int, email: Email?, own_i
 }
 
 fn register_victim(clerk: Clerk, edit tx: Tx, id: Int, new: Details) -> Created<Added> {
+  require_dotted_domain(new.email)
   cases.change(edit tx, clerk.scope(), id, same => {
     victims = clerk.scope().victims_of(id)
     api.require_room(same.one<Int>("select count(*) from {victims}"), max_per_inmate)
@@ -95,9 +104,11 @@ fn correct_victim(clerk: Clerk, edit tx: Tx, id: Int, victim_id: Int, patch: htt
     require_current(edit same, scope, id, victim_id)
     before = error.found(same.find<Editable>(scope.victims_of(id), victim_id))
     after = Editable { id: victim_id, details: patch.applied_to(before.details) }
+    is_new_email = after.details.email != before.details.email
+    if is_new_email { require_dotted_domain(after.details.email) }
     require_unregistered(edit same, scope, id, after.details.email, own_id: victim_id)
     same.save(scope.victims_of(id), before, after)
-    if after.details.email != before.details.email {
+    if is_new_email {
       same.must_change("""
         update {scope.victims_of(id)}
         set email_version = email_version + 1, mail_failure = null, retry_at = null
