@@ -1,5 +1,7 @@
 import server/scenarios { day, move_clock }
-import ./helpers { add_staff, admin, book_in, give_credit, lift, names, put_on_hold, with_server }
+import ./helpers {
+  add_staff, admin, book_in, give_credit, lift, names, put_on_hold, save_view, with_server,
+}
 
 with scenarios
 
@@ -104,5 +106,39 @@ test "a person with lifted holds is a transfer as long as any other is active" {
     expect names(admin(), "/releases") == "" and names(admin(), "/transfers") == "Lee"
     lift(second)
     expect names(admin(), "/releases") == "Lee" and names(admin(), "/transfers") == ""
+  })
+}
+
+// ## Filters on agencies
+
+test "a filter for an agency finds everyone whom it holds, whoever else does" {
+  with_server(() => {
+    a = book_in(admin(), "A")
+    for agency in ["Pine County", "ICE"] { _ = put_on_hold(a, agency) }
+    _ = put_on_hold(book_in(admin(), "B"), "Pine County")
+    _ = put_on_hold(book_in(admin(), "C"), "Oak City Police")
+    lift(put_on_hold(book_in(admin(), "D"), "ICE"))
+    for (filter, expected) in [
+      (`held_for = "Pine County"`, "A B"),
+      (`held_for starts_with "pine"`, "A B"),
+      (`held_for = "ICE"`, "A"),
+      (`held_for = "ice"`, ""),
+      (`held_for != "ICE"`, "B C D"),
+      (`held_for in ("ICE", "Oak City Police")`, "A C"),
+      (`held_for contains "ICE"`, "A C"),
+      (`held_for = null`, "D"),
+      (`held_for = "ICE" and held_for = "Pine County"`, "A"),
+      (`held_for = "ICE; Pine County"`, ""),
+      (`held_for like "ice; pine%"`, "A"),
+      (`held_for >= "Pine County"`, "B"),
+    ] {
+      expect names(admin(), filtered("/inmates", filter)) == expected
+    }
+
+    expect names(admin(), "/transfers?sort=-held_for") == "B C A"
+    view = save_view(admin(), "ICE", `held_for = "ICE"`, is_shared: true)
+    expect names(admin(), "{view}/transfers") == "A" and names(admin(), "{view}/releases") == ""
+    expect admin().get("{view}/transfers").text_at("items.0.held_for") == "ICE; Pine County"
+    expect names(add_staff("ann", "viewer", ["D"]), "{view}/transfers") == ""
   })
 }
