@@ -1,3 +1,4 @@
+import json
 import server/scenarios { day, move_clock }
 import ./helpers {
   add_staff, admin, book_in, give_credit, lift, names, put_on_hold, save_view, with_server,
@@ -140,5 +141,93 @@ test "a filter for an agency finds everyone whom it holds, whoever else does" {
     expect names(admin(), "{view}/transfers") == "A" and names(admin(), "{view}/releases") == ""
     expect admin().get("{view}/transfers").text_at("items.0.held_for") == "ICE; Pine County"
     expect names(add_staff("ann", "viewer", ["D"]), "{view}/transfers") == ""
+  })
+}
+
+// One has the separator of the joined text in its name, and one has what a pattern or JSON escapes.
+const agencies: [Str] = ["ICE", "Pine County", "Pine; ICE", `É_%"\`]
+
+// Person n is held by the agencies whose bits are set in n. Their holds by the others were lifted.
+fn holders_of(person: Int) -> List<Str> {
+  agencies.filter(agency => agencies.find(agency) is some(bit) and ((person >> bit) & 1) == 1)
+}
+
+const texts: [Str] = [
+  "ICE",
+  "Pine County",
+  "Pine; ICE",
+  `É_%"\`,
+  "ice",
+  "",
+  "pine",
+  "County",
+  "ICE; Pine County",
+  "É_",
+  "é",
+  "%",
+  "_CE",
+  "PINE COUNTY JAIL",
+]
+
+type TextIndex = Int where 0 <= it <= 13
+type Operator = equals | is_equaled | differs | is_in | is_not_in | starts_with | begins | contains
+data Term { operator: Operator, first: TextIndex, second: TextIndex }
+
+fn Term.text(self) -> Text {
+  (first, second) = (json.quote(texts[@first]), json.quote(texts[@second]))
+  match @operator {
+    :equals => "held_for = {first}"
+    :is_equaled => "{first} = held_for"
+    :differs => "held_for != {first}"
+    :is_in => "held_for in ({first}, {second})"
+    :is_not_in => "held_for not in ({first}, {second})"
+    :starts_with => "held_for starts_with {first}"
+    :begins => "{first} starts_with held_for"
+    :contains => "held_for contains {first}"
+  }
+}
+
+fn Term.selects(self, person: Int) -> Bool {
+  (holders, first, second) = (holders_of(person), texts[@first], texts[@second])
+  folded = first.lower_ascii()
+  match @operator {
+    :equals | :is_equaled => holders.has(first)
+    :differs => not holders.has(first)
+    :is_in => holders.has(first) or holders.has(second)
+    :is_not_in => not holders.has(first) and not holders.has(second)
+    :starts_with => holders.any(agency => agency.lower_ascii().starts_with(folded))
+    :begins => holders.any(agency => folded.starts_with(agency.lower_ascii()))
+    :contains => not holders.is_empty() and holders.join("; ").lower_ascii().contains(folded)
+  }
+}
+
+fn expect_to_select(filter: Str, selects: fn(Int) -> Bool) {
+  expected = List.filled_by(16, person => person).filter(selects).map(person => "{person}")
+  expect names(admin(), filtered("/inmates", filter)) == expected.join(" ")
+}
+
+test "any filter on agencies selects the right people, however many hold them" (
+  rounds: [[Term; 3]; 12],
+) {
+  set_time_limit(120s)
+  with_server(() => {
+    for person in 0..16 {
+      inmate = book_in(admin(), "{person}")
+      for agency in agencies {
+        hold = put_on_hold(inmate, agency)
+        if not holders_of(person).has(agency) { lift(hold) }
+      }
+    }
+
+    for terms in rounds {
+      for term in terms {
+        expect_to_select(term.text(), person => term.selects(person))
+      }
+
+      [a, b, c] = terms
+      expect_to_select("{a.text()} and not ({b.text()} or {c.text()})", person => {
+        a.selects(person) and not (b.selects(person) or c.selects(person))
+      })
+    }
   })
 }
