@@ -19,6 +19,7 @@
 13. A correction to a victim never changes the day on which they were told.
 14. After a correction, no mail to that victim is begun at an email that it replaced or removed.
 15. A victim whose latest notice named another date never counts as knowing the date.
+16. A second agency's hold never takes anyone out of a filter for the first agency.
 
 ## Other rules
 - Every date is by the office's clock. A 30-day sentence that starts on 1 March ends on 31 March.
@@ -61,6 +62,6 @@
 - Entering a number that's the same as another record's, or correcting a number to one, gets 409 `booking_number_taken`. That covers every unit and people who have left, so a clerk can learn that a number is in use.
 - One of two stored twins can't be respelled. With "B-1" and "B-1 " both stored, correcting either to "b-1" gets 409.
 - Ids count up across all units, so their gaps show how many records other units have, and nothing about who.
-- An account's searches aren't limited. On 44,000 records, one that sends dozens of the widest filters at once delays other staff by up to 7 seconds a request.
+- An account's searches aren't limited. On 44,000 records, one that sends dozens of the widest filters at once delays other staff by 7 seconds a request, or more. Alone, such a filter takes about a second at most, or 4 if thousands of people each pass hundreds of its different tests of `held_for`.
 - The first admin's account can't be changed, and its token is always ADMIN_TOKEN.
 - A person can have 5,000 credits, 1,000 holds and 1,000 victims, and an account 500 views. A filter can have 8,000 bytes and 500 comparisons.

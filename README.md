@@ -71,6 +71,8 @@ A filter or a sort order can name `id`, `booking_number`, `name`, `unit`, `sente
     unit = "C" and release_date >= $week_start and release_date <= $week_end
     notice_late and release_date >= 2027-01-01
 
+`held_for` shows the agencies that have an active hold as one text, such as "ICE; Pine County", or null if there are none. **Testing it against text with `=`, `in` or `starts_with` is true just when it's true of one of those agencies,** and `!=` is the opposite of `=`. So `held_for = "ICE"` lists that person, and `held_for != "ICE"` doesn't. Letter case counts for `=` and `in`, while `starts_with` ignores the case of A to Z. Other comparisons, including any with another field, go by the joined text, and so does sorting.
+
 ## How far it's checked
 **Proved of the decisions about one case.** Each starts from the case's facts, which leave out tries and victims who have withdrawn. Reading those facts isn't proved, and neither is acting on a decision: saving it, refusing a request, or starting and sending a mail.
 - A sentence that isn't served today ends on the first later day on which it is, counting credits that are dated ahead. One that's served today ended when the unbroken run of served days began. Credits never lengthen it, or end it before it began. For someone in custody, the release date is that day, or the day that a hold was lifted if that's later.

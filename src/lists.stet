@@ -1,10 +1,13 @@
 // The release list, the transfer list and the roster, narrowed by a staff member's filter.
 import filters { Filter }
+import json
+import sql { Row }
 import server/db { Page, Tx }
 import server/db_query { Query }
 import server/http
 import server/verbs { Verbs }
 import ./access { Scope, Viewer }
+import ./agencies
 import ./api { Paging }
 import ./office
 import ./people { Person }
@@ -45,33 +48,52 @@ fn Search.parsed_filter(self) -> Filter {
   ])
 }
 
-fn people_table(scope: Scope, listing: Listing) -> db_query.Table {
-  db_query.table(
-    people.in_scope(scope),
-    fields: [
-      db_query.column("id", :int),
-      db_query.column("booking_number", :text),
-      db_query.column("name", :text),
-      db_query.column("unit", :text),
-      db_query.column("sentence_start", :date),
-      db_query.column("sentence_days", :int),
-      db_query.column("release_date", :date),
-      db_query.column("days_left", :int),
-      db_query.column("status", :text),
-      db_query.column("left_on", :date),
-      db_query.column("is_held", :bool),
-      db_query.column("held_for", :text),
-      db_query.column("notice_requested", :bool),
-      db_query.column("notice_due", :bool),
-      db_query.column("notice_late", :bool),
-    ],
-    rule: listing.rule(),
-  )
+// `passed` has a member for each of the filter's tests of agencies that the person passes.
+data Searched is Row { person: Person, passed: json.AsText<Map<Text, Bool>>? }
+
+// Postgres drops a left join that a filter makes no use of.
+fn searched(scope: Scope, tests: agencies.Tests) -> sql.Rows<Searched> {
+  """
+    select person.*, passed from {people.in_scope(scope)} person left join lateral (
+      select jsonb_object_agg(field, true) as passed from {tests.passes(scope)} pass
+      where person.is_held and pass.inmate_id = person.id) tests on true
+    """
+}
+
+fn people_table(scope: Scope, listing: Listing, tests: agencies.Tests) -> db_query.Table {
+  var fields: List<db_query.FieldOf<Searched>> = [
+    db_query.column("id", :int),
+    db_query.column("booking_number", :text),
+    db_query.column("name", :text),
+    db_query.column("unit", :text),
+    db_query.column("sentence_start", :date),
+    db_query.column("sentence_days", :int),
+    db_query.column("release_date", :date),
+    db_query.column("days_left", :int),
+    db_query.column("status", :text),
+    db_query.column("left_on", :date),
+    db_query.column("is_held", :bool),
+    db_query.column("held_for", :text),
+    db_query.column("notice_requested", :bool),
+    db_query.column("notice_due", :bool),
+    db_query.column("notice_late", :bool),
+  ]
+  for name in tests.fields() {
+    fields.push(db_query.json_member(name, :bool, "passed", name))
+  }
+
+  db_query.table(searched(scope, tests), fields, listing.rule())
 }
 
 fn Search.query(self, scope: Scope, listing: Listing) -> Query {
   sort = filters.parse_sort(if @sort.is_blank() { "release_date" } else { @sort })
-  db_query.build("people", @parsed_filter(), sort, _ => people_table(scope, listing))
+  written = @parsed_filter()
+  var tests = agencies.Tests()
+
+  // The search is checked as it was written, so it can't name a field that's added below.
+  _ = db_query.build("people", written, sort, _ => people_table(scope, listing, tests))
+  filter = tests.extract_from(written)
+  db_query.build("people", filter, sort, _ => people_table(scope, listing, tests))
 }
 
 // Fails with a 400 that says what's wrong, if the search can't be run.

@@ -145,11 +145,13 @@ test "a filter for an agency finds everyone whom it holds, whoever else does" {
 }
 
 // One has the separator of the joined text in its name, and one has what a pattern or JSON escapes.
-const agencies: [Str] = ["ICE", "Pine County", "Pine; ICE", `É_%"\`]
+const agency_names: [Str] = ["ICE", "Pine County", "Pine; ICE", `É_%"\`]
 
 // Person n is held by the agencies whose bits are set in n. Their holds by the others were lifted.
 fn holders_of(person: Int) -> List<Str> {
-  agencies.filter(agency => agencies.find(agency) is some(bit) and ((person >> bit) & 1) == 1)
+  agency_names.filter(
+    agency => agency_names.find(agency) is some(bit) and ((person >> bit) & 1) == 1
+  )
 }
 
 const texts: [Str] = [
@@ -213,7 +215,7 @@ test "any filter on agencies selects the right people, however many hold them" (
   with_server(() => {
     for person in 0..16 {
       inmate = book_in(admin(), "{person}")
-      for agency in agencies {
+      for agency in agency_names {
         hold = put_on_hold(inmate, agency)
         if not holders_of(person).has(agency) { lift(hold) }
       }
@@ -229,5 +231,26 @@ test "any filter on agencies selects the right people, however many hold them" (
         a.selects(person) and not (b.selects(person) or c.selects(person))
       })
     }
+  })
+}
+
+test "a filter on agencies is checked as it was written" {
+  with_server(() => {
+    for filter in [
+      "held_for in ('ICE', 1)",
+      "held_for = '\u{0}'",
+      "^held_for = 'ICE'",
+      "held_for = 'ICE' or `#0`",
+    ] {
+      expect admin().get(filtered("/inmates", filter)).status() == 400
+    }
+
+    _ = put_on_hold(book_in(admin(), "Lee"), "I")
+    expect names(admin(), filtered("/inmates", "held_for not in ()")) == "Lee"
+
+    // The sort key counts as the 500th comparison.
+    widest = "held_for='I'or ".repeat(498) + "held_for='I'"
+    expect names(admin(), filtered("/inmates", widest)) == "Lee"
+    expect admin().get(filtered("/inmates", "{widest} or held_for='I'")).status() == 400
   })
 }

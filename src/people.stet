@@ -18,7 +18,7 @@ pub data Person is Row {
   status: Status,
   left_on: Date?,
   is_held: Bool,
-  held_for: Text?,  // The agencies that have an active hold, as one text that a filter can search.
+  held_for: Text?,  // The agencies that have an active hold, joined. See also agencies.stet.
   notice_requested: Bool,
   notice_due: Bool,
   notice_late: Bool,

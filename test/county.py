@@ -125,6 +125,22 @@ def check_every_field_is_quick():
     assert slow == [], slow
 
 
+# Each of these is as wide as a filter may be. Everyone who is held passes all of its tests, or none.
+def check_agency_filters_are_quick():
+    for term in [
+        "held_for!='{}'",
+        "held_for='Pine County'",
+        "held_for in('Pine County','{}')",
+        "held_for starts_with '{}'",
+        "held_for starts_with 'p'",
+    ]:
+        for joiner in [" or ", " and "]:
+            widest = joiner.join(term.format(n) for n in range(499))[:8000].rpartition(joiner)[0]
+            assert is_quick("/transfers", filter=widest, sort="name"), (term, joiner)
+    names = ",".join(f"'{n}'" for n in range(1300))
+    assert is_quick("/transfers", filter=f"held_for in({names})", sort="name")
+
+
 def check():
     with concurrent.futures.ThreadPoolExecutor(4) as pool:
         list(pool.map(enter, range(INMATES)))
@@ -139,6 +155,7 @@ def check():
     assert numbers(every_item(f"/views/{view}/transfers")) == list(range(0, INMATES, 5))
 
     assert is_quick("/inmates", filter=" or ".join(f"held_for = '{n}'" for n in range(380)))
+    check_agency_filters_are_quick()
     check_every_field_is_quick()
 
     owed = [n for n in range(0, INMATES, 3) if n % 5]

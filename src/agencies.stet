@@ -1,0 +1,73 @@
+// A filter's `=`, `in` and `starts_with` go by each agency that holds a person, and not by the joined
+// text in `held_for`. Each such test is taken out of the filter, which names a new field in its
+// place. One pass over a person's holds then works out all of those fields.
+//
+// db_query's relations would need a subquery for each test, and a filter may have 500.
+import filters { Filter, Operand }
+import json
+import sql { Row }
+import ./access { Scope }
+
+// The last two map a field to its test's text, in lower case.
+pub type Tests {
+  extracted: List<Filter> = [],
+  fields_by_agency: Map<Text, List<Text>> = Map(),
+  agency_starts_with: Map<Text, Text> = Map(),
+  starts_with_agency: Map<Text, Text> = Map(),
+}
+
+pub fn Tests.new() -> Tests { Tests {} }
+
+fn field_at(position: Int) -> Text { "#{position}" }
+
+pub fn Tests.fields(self) -> List<Text> { List.filled_by(@extracted.size, field_at) }
+
+fn is_held_for(operand: Operand) -> Bool { operand == :field(filters.Name { text: "held_for" }) }
+
+// Adds the filter's tests of agencies to these, and returns it with their fields in their place.
+pub fn Tests.extract_from(edit self, filter: Filter) -> Filter {
+  // Each field that a person passes takes time, so a test that's repeated has only one.
+  field = field_at(@extracted.find(filter) else @extracted.size)
+  match filter {
+    :all_of(parts) => return :all_of(parts.map(part => @extract_from(part)))
+    :any_of(parts) => return :any_of(parts.map(part => @extract_from(part)))
+    :none_of(parts) => return :none_of(parts.map(part => @extract_from(part)))
+    :compare(tested, :equal, :value(:text(agency))) if is_held_for(tested) => {
+      @fields_by_agency.get_or_insert(agency, []).push_unique(field)
+    }
+    :compare(:value(:text(agency)), :equal, tested) if is_held_for(tested) => {
+      @fields_by_agency.get_or_insert(agency, []).push_unique(field)
+    }
+    :one_of(tested, values) if is_held_for(tested) => for value in values {
+      :text(agency) = value else panic("the filter has been checked")
+      @fields_by_agency.get_or_insert(agency, []).push_unique(field)
+    }
+    :compare(tested, :starts_with, :value(:text(text))) if is_held_for(tested) => {
+      @agency_starts_with[field] = text.lower_ascii()
+    }
+    :compare(:value(:text(text)), :starts_with, tested) if is_held_for(tested) => {
+      @starts_with_agency[field] = text.lower_ascii()
+    }
+    else => return filter
+  }
+
+  @extracted.push_unique(filter)
+  filters.compare(field, :equal, :bool(true))
+}
+
+pub data Pass is Row { inmate_id: Int, field: Text }
+
+// Has a row for each active hold, and each test that its agency passes. As in db_query, only A to Z
+// lose their case.
+pub fn Tests.passes(self, scope: Scope) -> sql.Rows<Pass> {
+  """
+    select inmate_id, field from {scope.holds().where("lifted_on is null")} active, lateral (
+      select jsonb_array_elements_text({json.encode(@fields_by_agency)}::jsonb -> agency) as field
+      union all
+      select key from jsonb_each_text({json.encode(@agency_starts_with)}::jsonb)
+      where starts_with(lower(agency collate "C"), value)
+      union all
+      select key from jsonb_each_text({json.encode(@starts_with_agency)}::jsonb)
+      where starts_with(value, lower(agency collate "C"))) passed
+    """
+}
