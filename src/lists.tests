@@ -1,7 +1,8 @@
 import json
 import server/scenarios { day, move_clock }
 import ./helpers {
-  add_staff, admin, book_in, give_credit, lift, names, put_on_hold, save_view, with_server,
+  add_phone_victim, add_staff, admin, book_in, contact, give_credit, lift, names, pass, put_on_hold,
+  save_view, with_server,
 }
 
 with scenarios
@@ -252,5 +253,53 @@ test "a filter on agencies is checked as it was written" {
     widest = "held_for='I'or ".repeat(498) + "held_for='I'"
     expect names(admin(), filtered("/inmates", widest)) == "Lee"
     expect admin().get(filtered("/inmates", "{widest} or held_for='I'")).status() == 400
+  })
+}
+
+// ## Paging across midnight
+
+// Gets each list one row at a time, with the first page today and the rest tomorrow. Returns this
+// field of each list's rows, with spaces between them.
+fn paged_overnight(lists: [(Text, Text)]) -> List<Text> {
+  first_pages = lists.map(((path, _)) => admin().get("{path}&limit=1"))
+  pass(1)
+  List.filled_by(lists.size, at => {
+    (path, field) = lists[at]
+    var page = copy first_pages[at], shown = page.json_at("items.0.{field}")
+    while json.parse(page.body).at("next").opt_text() is some(next) {
+      page = admin().get("{path}&limit=1&after={next}")
+      if page.int_at("items.size") > 0 { shown += " {page.json_at("items.0.{field}")}" }
+    }
+
+    shown
+  })
+}
+
+test "a list that's sorted by days_left gives each person once, across midnight" {
+  list = each("releases", "transfers")
+  with_server(() => {
+    for at, days in [5, 5, 5, 6, 7] {
+      inmate = book_in(admin(), "P{at}", days: days)
+      if list == "transfers" { _ = put_on_hold(inmate) }
+    }
+
+    var lists = List<(Text, Text)>(), expected = List<Text>()
+    for (sort, field, shown) in [
+      ("days_left", "id", "1 2 3 4 5"),
+      ("days_left", "days_left", "5 4 4 5 6"),
+      ("unit,days_left", "id", "1 2 3 4 5"),
+      ("-days_left", "id", "5 4 3 2 1"),
+      ("days_left,release_date", "id", "1 2 3 4 5"),
+      ("-days_left,release_date,name", "id", "5 4 1 2 3"),
+    ] {
+      view = json.object().put("name", "{lists.size}").put("filter", "").put("sort", sort).finish()
+      id = admin().post("/views", view).int_at("id")
+      for path in ["/{list}?sort={sort}", "/inmates?sort={sort}", "/views/{id}/{list}?"] {
+        lists.push((path, field))
+        expected.push(shown)
+      }
+    }
+
+    expect paged_overnight(lists) == expected
   })
 }
