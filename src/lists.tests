@@ -303,3 +303,32 @@ test "a list that's sorted by days_left gives each person once, across midnight"
     expect paged_overnight(lists) == expected
   })
 }
+
+// The three are alike, so they keep their order as they all turn late, fall due, or stay due. The
+// fields come from a reply, so this covers any that's added later.
+test "whatever a list is sorted by, an order that lasts overnight is paged in full" {
+  (days, has_wrong_date) = (each(30, 38, 100), each(false, true))
+  with_server(() => {
+    for name in ["Kim", "Lee", "Max"] {
+      victim = add_phone_victim(book_in(admin(), name, days: days), "pat")
+      if has_wrong_date { expect contact(victim, 1, other_date: true) == "done" }
+    }
+
+    var lists = List<(Text, Text)>()
+    for field, _ in json.decode<Map<Text, json.Tree>>(admin().get("/inmates/1").body) {
+      for sort in [copy field, "-{field}"] { lists.push(("/releases?sort={sort}", "id")) }
+    }
+
+    before = lists.map(((path, _)) => ids_on(path))
+    for at, paged in paged_overnight(lists) {
+      path = lists[at].0
+      expect ids_on(path) == before[at]
+      expect "{path}: {paged}" == "{path}: {before[at]}"
+    }
+  })
+}
+
+fn ids_on(path: Str) -> Text {
+  list = admin().get(path)
+  List.filled_by(list.int_at("items.size"), at => list.json_at("items.{at}.id")).join(" ")
+}
