@@ -1,6 +1,6 @@
-// A filter's `=`, `in` and `starts_with` go by each agency that holds a person, and not by the joined
-// text in `held_for`. Each such test is taken out of the filter, which names a new field in its
-// place. One pass over a person's holds then works out all of those fields.
+// A filter's `=`, `in` and `starts_with` go by each agency that holds a person, and not by the
+// joined text in `held_for`. Each such test is taken out of the filter, which names a new field in
+// its place. One pass over a person's holds then works out all of those fields.
 //
 // db_query's relations would need a subquery for each test, and a filter may have 500.
 import filters { Filter, Operand }
@@ -62,12 +62,12 @@ pub data Pass is Row { inmate_id: Int, field: Text }
 pub fn Tests.passes(self, scope: Scope) -> sql.Rows<Pass> {
   """
     select inmate_id, field from {scope.holds().where("lifted_on is null")} active, lateral (
-      select jsonb_array_elements_text({json.encode(@fields_by_agency)}::jsonb -> agency) as field
+      select jsonb_array_elements_text({json.encode(@fields_by_agency)}::jsonb -> active.agency)
       union all
       select key from jsonb_each_text({json.encode(@agency_starts_with)}::jsonb)
-      where starts_with(lower(agency collate "C"), value)
+      where starts_with(lower(active.agency collate "C"), value)
       union all
       select key from jsonb_each_text({json.encode(@starts_with_agency)}::jsonb)
-      where starts_with(value, lower(agency collate "C"))) passed
+      where starts_with(value, lower(active.agency collate "C"))) passed (field)
     """
 }

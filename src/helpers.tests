@@ -120,7 +120,12 @@ pub fn add_phone_victim(inmate: Str, name: Str) -> Text {
 // Corrects the victim at this path.
 pub fn correct(victim: Str, body: Str) { expect admin().patch(victim, body).status() == 204 }
 
-pub fn contact_json(release_day: Int, reached: Bool = true, method: Str = "phone", other_date: Bool? = none) -> Text {
+pub fn contact_json(
+  release_day: Int,
+  reached: Bool = true,
+  method: Str = "phone",
+  other_date: Bool? = none,
+) -> Text {
   var body = json.object()
     .put("method", method)
     .put("release_date", "{date_of(release_day)}")
@@ -131,7 +136,13 @@ pub fn contact_json(release_day: Int, reached: Bool = true, method: Str = "phone
 }
 
 // Records a contact with the victim at this path. Returns the refusal's code, or "done".
-pub fn contact(victim: Str, release_day: Int, reached: Bool = true, method: Str = "phone", other_date: Bool? = none) -> Text {
+pub fn contact(
+  victim: Str,
+  release_day: Int,
+  reached: Bool = true,
+  method: Str = "phone",
+  other_date: Bool? = none,
+) -> Text {
   reply = admin().post("{victim}/notices", contact_json(release_day, reached, method, other_date))
   if reply.status() == 204 { "done" } else { reply.text_at("code") }
 }
