@@ -1,14 +1,14 @@
 # Notes
 
 ## Open questions
-- **Should the log of notices show a victim's corrected details?** The ticket on corrections asks for them wherever the service gives a victim's details, but rule 5 keeps the log as it was, and the rule wins. So `GET /notices` still shows the `email` that a mail went to, and the name in its `body`, and a contact's note stays as it was typed. That's also how a clerk can tell that a mail went to the wrong person. The alternative is to keep the old details stored, but hide them or mark them as old in that list, which means rewording rule 5.
+- **Should paging also survive a change to the records themselves?** Rule 17 is taken to be about people whose sort keys are only changed by the calendar. A page starts after the keys that the last one ended on. So if a credit, a correction or a loss that takes effect moves someone's date past those between two pages, they're repeated or missed, even if the order happens to be the same. The alternative is to remember whom each listing has given.
 
 ## Rules that must always hold
 1. Nobody with an active outside hold is released, put on a release list or named in a release notice, whatever a saved view says. They are on the transfer list, and nobody is transferred without such a hold.
 2. Every victim who asked for notice is told the release date at least the required number of days before it, or the release is flagged as late.
 3. No staff member sees or changes a person outside their own units, through a saved view or any other way.
 4. Nobody is released before their sentence, less their credits, has been served, and lost credits never make a sentence longer. Nobody leaves on the strength of a credit that hasn't taken effect.
-5. Every notice that was sent, and every contact that was recorded, is in the log, and stays there as it was.
+5. Every notice that was sent, and every contact that was recorded, is in the log, and stays there as it was. The log keeps the details that each mail was sent with, whatever is corrected later.
 6. Every victim who is owed a mail gets a turn, however another's mail fails.
 7. Viewers change no record, and never learn who the victims are. Only admins manage accounts.
 8. Unless a record is changed, its release date stays the same up to and including that date.
@@ -20,6 +20,7 @@
 14. After a correction, no mail to that victim is begun at an email that it replaced or removed.
 15. A victim whose latest notice named another date never counts as knowing the date.
 16. A second agency's hold never takes anyone out of a filter for the first agency.
+17. If a list's people and their order stay the same, paging gives each exactly once, even across midnight.
 
 ## Other rules
 - Every date is by the office's clock. A 30-day sentence that starts on 1 March ends on 31 March.
@@ -56,12 +57,13 @@
 - Any change to a victim's email, even to its letter case or back to an earlier one, clears `mail_failure` and ends the wait. No mail that was begun before it counts as a failure after it, or toward the growing waits. Other corrections leave the failure and the wait alone.
 - A mail that's under way when its victim's name or email is corrected is dropped and written again, unless the relay already has all of it. Then it stays in the log, and is a confirmed notice if the relay accepts it. One person's mails go one at a time, so a mail to the new email waits for that attempt to end, and for the other victims' turns if it was cut short.
 - A new NOTICE_DAYS applies to everyone in custody when the server starts.
+- A list that's sorted by `notice_due` or `notice_late` keeps the order that the calendar gave it on the day of its first page. Its filter, and the fields that it shows, go by today.
 - A view is private unless it's shared. Every staff member can read a shared view's name and filter, and its owner or an admin can change it.
 - Someone outside the caller's units gets 404. A clerk can only enter or move a person into their own units. Units' names are matched exactly.
 - Two booking numbers are the same if they differ only in the case of the letters A to Z, or in white space anywhere, including no-break spaces. Every other character counts, even one with no width, such as U+200B or U+FEFF. A number is shown and filtered as it was typed, and a record's own number may be respelled.
 - Entering a number that's the same as another record's, or correcting a number to one, gets 409 `booking_number_taken`. That covers every unit and people who have left, so a clerk can learn that a number is in use.
 - One of two stored twins can't be respelled. With "B-1" and "B-1 " both stored, correcting either to "b-1" gets 409.
 - Ids count up across all units, so their gaps show how many records other units have, and nothing about who.
-- An account's searches aren't limited. On 44,000 records, one that sends dozens of the widest filters at once delays other staff by 7 seconds a request, or more. Alone, such a filter takes about a second at most, or 4 if thousands of people each pass hundreds of its different tests of `held_for`.
+- An account's searches aren't limited. On 44,000 records, one that sends dozens of the widest filters at once delays other staff by 7 seconds a request, or more. Alone, such a filter takes under 2 seconds, or about 4 if thousands of people each pass hundreds of its different tests of `held_for`.
 - The first admin's account can't be changed, and its token is always ADMIN_TOKEN.
 - A person can have 5,000 credits, 1,000 holds and 1,000 victims, and an account 500 views. A filter can have 8,000 bytes and 500 comparisons.

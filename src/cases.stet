@@ -258,13 +258,22 @@ pub fn current(edit tx: Tx, scope: Scope, inmate: Inmate) -> Case {
   case
 }
 
-// A case's victims have at most three days between them, so this sends a statement for each new
-// day.
+// A notice that's owed at once keeps the day on which it fell due, since a list that was begun
+// yesterday is still sorted by who was due then.
+fn Victim.keeps_saved_day(self, owed_from: Date?) -> Bool {
+  if @saved_owed_from is some(saved) and owed_from is some(day) and not @notices.is_empty() {
+    return saved <= day
+  }
+
+  @saved_owed_from == owed_from
+}
+
+// A case's victims have at most three new days between them, so this sends a statement for each.
 fn save_owed_from(edit tx: Tx, scope: Scope, case: Case) {
   var ids_by_day = Map<Date?, List<Int>>()
   for victim in case.victims {
     day = case.owed_from(victim)
-    if day != victim.saved_owed_from { ids_by_day.get_or_insert(day, []).push(victim.id) }
+    if not victim.keeps_saved_day(day) { ids_by_day.get_or_insert(day, []).push(victim.id) }
   }
 
   for day, ids in ids_by_day {

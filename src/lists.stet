@@ -1,7 +1,8 @@
 // The release list, the transfer list and the roster, narrowed by a staff member's filter.
-import filters { Filter }
+import filters { Filter, Sort }
 import json
 import sql { Row }
+import time { Date }
 import server/db { Page, Tx }
 import server/db_query { Query }
 import server/http
@@ -48,20 +49,32 @@ fn Search.parsed_filter(self) -> Filter {
   ])
 }
 
-// `passed` has a member for each of the filter's tests of agencies that the person passes.
-data Searched is Row { person: Person, passed: json.AsText<Map<Text, Bool>>? }
+data Searched is Row {
+  person: Person,
+  passed: json.AsText<Map<Text, Bool>>?,  // It has the field of each test that the person passes.
+  was_due: Bool,  // These two are `notice_due` and `notice_late`, by the calendar of `sorted_on`.
+  was_late: Bool,
+}
 
-// Postgres drops a left join that a filter makes no use of.
-fn searched(scope: Scope, tests: agencies.Tests) -> sql.Rows<Searched> {
+// Postgres drops each left join that a search makes no use of.
+fn searched(scope: Scope, tests: agencies.Tests, sorted_on: Date) -> sql.Rows<Searched> {
   """
-    select person.*, passed from {people.in_scope(scope)} person left join lateral (
-      select jsonb_object_agg(field, true) as passed from {tests.passes(scope)} pass
-      where person.is_held and pass.inmate_id = person.id) tests on true
+    select person.*, passed, was_due is true as was_due,
+      (stored.late_after < {sorted_on}::date) is true as was_late
+    from {people.in_scope(scope)} person
+      left join {scope.inmates()} stored on stored.id = person.id
+      left join lateral (
+        select bool_or(is_due) as was_due from {scope.notice_requests(sorted_on)} request
+        where request.inmate_id = person.id) requests on true
+      left join lateral (
+        select jsonb_object_agg(field, true) as passed from {tests.passes(scope)} pass
+        where person.is_held and pass.inmate_id = person.id) tests on true
     """
 }
 
-fn people_table(scope: Scope, listing: Listing, tests: agencies.Tests) -> db_query.Table {
-  var fields: List<db_query.FieldOf<Searched>> = [
+// The fields that staff may name.
+fn public_fields() -> List<db_query.FieldOf<Searched>> {
+  [
     db_query.column("id", :int),
     db_query.column("booking_number", :text),
     db_query.column("name", :text),
@@ -78,26 +91,55 @@ fn people_table(scope: Scope, listing: Listing, tests: agencies.Tests) -> db_que
     db_query.column("notice_due", :bool),
     db_query.column("notice_late", :bool),
   ]
+}
+
+// A cursor holds its last row's sort keys, so none of those may change at midnight.
+fn steady(key: Sort) -> Sort {
+  match key.path {
+    ["days_left"] => Sort { ..key, path: ["release_date"] }
+    ["notice_due"] => Sort { ..key, path: ["was_due"] }
+    ["notice_late"] => Sort { ..key, path: ["was_late"] }
+    else => key
+  }
+}
+
+fn Search.query(self, scope: Scope, listing: Listing, sorted_on: Date) -> Query {
+  sort = filters.parse_sort(if @sort.is_blank() { "release_date" } else { @sort })
+  written = @parsed_filter()
+  var tests = agencies.Tests(), fields = public_fields()
+
+  // The search is checked as it was written, so it can't name a field that's added below.
+  _ = db_query.build("people", written, sort, _ => {
+    db_query.table(searched(scope, tests, sorted_on), fields, listing.rule())
+  })
+
+  filter = tests.extract_from(written)
+  fields += [db_query.column("was_due", :bool), db_query.column("was_late", :bool)]
   for name in tests.fields() {
     fields.push(db_query.json_member(name, :bool, "passed", name))
   }
 
-  db_query.table(searched(scope, tests), fields, listing.rule())
+  db_query.build("people", filter, sort.map(steady), _ => {
+    db_query.table(searched(scope, tests, sorted_on), fields, listing.rule())
+  })
 }
 
-fn Search.query(self, scope: Scope, listing: Listing) -> Query {
-  sort = filters.parse_sort(if @sort.is_blank() { "release_date" } else { @sort })
-  written = @parsed_filter()
-  var tests = agencies.Tests()
+// A list keeps the order that it had on the day of its first page, so `next` is that day, a dot and
+// db_query's own cursor. One from an earlier build has no day.
+fn resume(paging: Paging) -> (Date, db.PageRequest) {
+  (request, today) = (paging.page(), office.today())
+  if request.after is some(after)
+      and after.cut('.') is (prefix, some(rest))
+      and Date.parse(prefix) is some(day) {
+    // A viewer mustn't see tomorrow's flags by making up a cursor.
+    return (min(day, today), db.PageRequest { after: rest, limit: request.limit })
+  }
 
-  // The search is checked as it was written, so it can't name a field that's added below.
-  _ = db_query.build("people", written, sort, _ => people_table(scope, listing, tests))
-  filter = tests.extract_from(written)
-  db_query.build("people", filter, sort, _ => people_table(scope, listing, tests))
+  (today, request)
 }
 
 // Fails with a 400 that says what's wrong, if the search can't be run.
-pub fn Search.validate(self, scope: Scope) { _ = @query(scope, :roster) }
+pub fn Search.validate(self, scope: Scope) { _ = @query(scope, :roster, office.today()) }
 
 // Returns which of these people have an active hold. This must share no SQL with people.in_scope,
 // whose `is_held` it's there to check.
@@ -147,7 +189,8 @@ pub fn page(
 
   // Postgres can spend longer compiling a wide filter than running it, and can't be stopped there.
   _ = tx.one<Text>("select set_config('jit', 'off', true)")
-  found = search.query(scope, listing).page_in<Person>(edit tx, paging.page())
+  (sorted_on, request) = resume(paging)
+  found = search.query(scope, listing, sorted_on).page_in<Person>(edit tx, request)
 
   // The SQL is made from staff's own text, so its rows are checked before anyone sees them.
   held_ids = held_among(edit tx, scope, found.items.map(person => person.id))
@@ -155,7 +198,7 @@ pub fn page(
     panic("listed someone who doesn't belong there")
   }
 
-  found
+  Page { items: found.items, next: found.next.map(next => "{sorted_on}.{next}") }
 }
 
 fn list_releases(viewer: Viewer, edit tx: Tx, search: Search, paging: Paging) -> Page<Person> {

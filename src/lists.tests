@@ -63,6 +63,9 @@ test "a filter that can't be run is refused" {
 
     expect admin().get(filtered("/releases", "(".repeat(4_000))).status() == 400
     expect admin().get("/releases?sort=token_hash").status() == 400
+    for query in ["sort=was_late", "filter=was_due", "after=2027-03-01.x", "after=2027-03-01"] {
+      expect admin().get("/releases?{query}").status() == 400
+    }
   })
 }
 
@@ -331,4 +334,20 @@ test "whatever a list is sorted by, an order that lasts overnight is paged in fu
 fn ids_on(path: Str) -> Text {
   list = admin().get(path)
   List.filled_by(list.int_at("items.size"), at => list.json_at("items.{at}.id")).join(" ")
+}
+
+test "a list keeps its first day's order, though its rows show today's flags" {
+  with_server(() => {
+    for at, days in [30, 31, 30] {
+      _ = add_phone_victim(book_in(admin(), "P{at}", days: days), "pat")
+    }
+
+    path = "/releases?sort=notice_late"
+    next = admin().get("{path}&limit=1").text_at("next")
+    expect ids_on("{path}&after={next.replace("2027-03-01", "2027-03-02")}") == "2 3"
+    expect ids_on("{path}&after={next.trim_prefix("2027-03-01.")}") == "2 3"
+
+    expect paged_overnight([(path, "id"), (path, "notice_late")]) == ["1 2 3", "false false true"]
+    expect ids_on(path) == "2 1 3"
+  })
 }
