@@ -151,7 +151,7 @@ test "a filter for an agency finds everyone whom it holds, whoever else does" {
 // One has the separator of the joined text in its name, and one has what a pattern or JSON escapes.
 const agency_names: [Str] = ["ICE", "Pine County", "Pine; ICE", `É_%"\`]
 
-// Person n is held by the agencies whose bits are set in n. Their holds by the others were lifted.
+// Person n is held by the agencies whose bits are set in n.
 fn holders_of(person: Int) -> List<Str> {
   agency_names.filter(
     agency => agency_names.find(agency) is some(bit) and ((person >> bit) & 1) == 1
@@ -219,10 +219,12 @@ test "any filter on agencies selects the right people, however many hold them" (
   with_server(() => {
     for person in 0..16 {
       inmate = book_in(admin(), "{person}")
-      for agency in agency_names {
-        hold = put_on_hold(inmate, agency)
-        if not holders_of(person).has(agency) { lift(hold) }
-      }
+      for agency in holders_of(person) { _ = put_on_hold(inmate, agency) }
+    }
+
+    // Lifted holds don't count, for person 0 who isn't held, or for person 1 who is.
+    for agency in agency_names {
+      for inmate in ["/inmates/1", "/inmates/2"] { lift(put_on_hold(inmate, agency)) }
     }
 
     for terms in rounds {
