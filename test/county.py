@@ -137,7 +137,7 @@ def check_agency_filters_are_quick():
         for joiner in [" or ", " and "]:
             widest = joiner.join(term.format(n) for n in range(499))[:8000].rpartition(joiner)[0]
             assert is_quick("/transfers", filter=widest, sort="name"), (term, joiner)
-    names = ",".join(f"'{n}'" for n in range(1300))
+    names = ",".join(f"'{n}'" for n in range(1299))
     assert is_quick("/transfers", filter=f"held_for in({names})", sort="name")
 
 

@@ -5,6 +5,7 @@ import json
 import os
 import subprocess
 import time
+import urllib.error
 import urllib.request
 
 TOKEN = "the-admin-token-for-this-script"
@@ -34,6 +35,13 @@ def day(count):
     return str(datetime.date(2027, 3, 1) + datetime.timedelta(days=count))
 
 
+def refusal_of_undated_loss(path):
+    try:
+        call(f"{path}/credits", {"days": -13, "reason": "a mistake"})
+    except urllib.error.HTTPError as refusal:
+        return json.load(refusal)["code"]
+
+
 # Each credit has a day of its own, and they're entered latest first. The date needs them all.
 def check():
     inmate = {
@@ -45,8 +53,11 @@ def check():
     }
     path = f"/inmates/{call('/inmates', inmate)['id']}"
     for n in range(5_000, 0, -1):
+        if n == 1:
+            assert refusal_of_undated_loss(path) == "date_needed"
         call(f"{path}/credits", {"days": 13, "reason": "work", "effective_on": day(60 * n)})
     assert call(path)["release_date"] == day(300_000)
+    assert refusal_of_undated_loss(path) == "quota"
 
 
 settings = {"ADMIN_TOKEN": TOKEN, "TIME_ZONE": "UTC", "SMTP": "log", "MAIL_FROM": "records@example.gov"}

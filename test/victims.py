@@ -87,6 +87,8 @@ def check_most_victims():
         list(pool.map(lambda id: call(f"{path}/victims/{id}/notices", contact), ids[::5]))
     assert sorted(victims_on("/notices")) == ids[::5]
     assert victims_on("/notices/due") == sorted(set(ids) - set(ids[::5]))
+    call(f"{path}/victims/{ids[0]}/notices", contact | {"release_date": "9999-12-31", "other_date": True})
+    assert victims_on("/notices/due") == sorted(set(ids) - set(ids[5::5]))
 
     call(f"{path}/credits", {"days": 1, "reason": "work"})
     assert victims_on("/notices/due") == ids
