@@ -77,6 +77,7 @@ A filter or a sort order can name `id`, `booking_number`, `name`, `unit`, `sente
 **Proved of the decisions about one case.** Each starts from the case's facts, which leave out tries and victims who have withdrawn. Reading those facts isn't proved, and neither is acting on a decision: saving it, refusing a request, or starting and sending a mail.
 - A sentence that isn't served today ends on the first later day on which it is, counting credits that are dated ahead. One that's served today ended when the unbroken run of served days began. Credits never lengthen it, or end it before it began. For someone in custody, the release date is that day, or the day that a hold was lifted if that's later.
 - While the facts stay the same, so does the release date, up to and including that date. This supposes that no hold is recorded as lifted on a future day.
+- A credit with no date is asked for one exactly when a credit of the opposite sign takes effect after today, and the day that's named is the earliest. Otherwise, if it's the opposite of an earlier credit, the two cancel on every day from today.
 - A release is allowed exactly when no hold is active and the release date has come, and never unless the sentence is served by the credits in effect that day. A transfer is decided alike, but needs an active hold.
 - Nobody is owed a notice, and no letter is written, about a person with an active hold.
 - Otherwise a victim is owed a notice unless they *know the date*: they've had a confirmed notice of it, and no notice of another date since. It's owed from a week before the deadline, or at once if they've had any notice.
@@ -84,10 +85,11 @@ A filter or a sort order can name `id`, `booking_number`, `name`, `unit`, `sente
 - When the mailer looks at a case, it writes a letter if any such victim is due one, and picks whoever has been due the longest. Only a wait for a retry puts a victim off. This supposes that the time zone's clock and calendar agree on when a day begins, which is tested.
 - A release counts as late from the day after its deadline, unless the person is held, or every victim has known the date since the deadline or earlier.
 - A confirmed notice of the release date that's given today leaves its victim knowing the date, and doesn't change whether the release is late today.
+- A victim whose latest notice named another date is owed a new one at once, unless the person is held. Such a notice never clears today's flag, and sets it if the deadline has gone by.
 
 **Proved of the routes and jobs,** including any that's added later. These proofs see which functions are called and with what, but not what their SQL does:
 - Every write is part of a change that ends by recomputing a case. The only exceptions are listed in src/main.stet, and they enter a person, recompute or schedule a case, or keep accounts and views. That a change writes only to its own case is only tested.
-- With a viewer's rights, no code changes a case, or reads the log of notices or the due list. That it never reads a person's victims is only tested for now, since that proof doesn't go through (see REVIEWS.md). A viewer does see `notice_requested` and `notice_due`, and it's only tested that these give away nothing more.
+- With a viewer's rights, no code changes a case, or reads a person's victims, the log of notices or the due list. A viewer does see `notice_requested` and `notice_due`, and it's only tested that these give away nothing more.
 - A caller is given exactly the units on their account, or every unit if they're an admin. One person's credits, holds or victims are only asked for after that person's unit has been checked, as below.
 - Correcting a victim doesn't touch the log of notices, except to recompute the case. It's only tested that this leaves the day on which they were told unchanged.
 
@@ -106,7 +108,7 @@ A filter or a sort order can name `id`, `booking_number`, `name`, `unit`, `sente
 - deleting or rewording a logged notice or try, or turning a try into a notice
 - a new or changed booking number that's the same as another record's. If two writes race, this relies on both being serializable, as all of the service's are
 
-**Only tested:** signing in, that only admins manage accounts, reading a case's facts and saving its release date, that the mailer looks at a case when a mail falls due and sends the letter to its address, that a contact is saved as a notice and a try as none, comparing the stored days with today to show the flag, the due list and `notice_due`, the due list's order and fields, when a contact is refused, that contacts leave the waits between mails alone, when a correction is refused, that only a changed email clears a failure and ends its wait, that a failure at the old email doesn't count against the new one, upgrading an earlier build's records, that valid requests are accepted and a list leaves nobody out (REVIEWS.md has one case in which it does), who may see a view, that no count or refusal gives away another unit's people (apart from ids and booking numbers, as NOTES.md says), the morning's recomputation, which booking numbers are the same and that only one of two racing clerks gets a number, the letter's words, that the widest filter on any field is quick, and sending, logging and retrying mail through outages, crashes and rejections after the body, with waits that grow to a day. Generated stories of one person's case compare the lists, the due list, the mails and the flag with a plain model. `SMTP_LOGIN` and TLS are tested against a small relay in test/relay.py, but mail has never gone to a real one.
+**Only tested:** signing in, that only admins manage accounts, reading a case's facts and saving its release date, that the mailer looks at a case when a mail falls due and sends the letter to its address, that a contact is saved as a notice of the date that it named and a try as none, comparing the stored days with today to show the flag, the due list and `notice_due`, the due list's order and fields, when a credit or a contact is refused and what the message says, that contacts leave the waits between mails alone, when a correction or an email is refused, that only a changed email clears a failure and ends its wait, that a failure at the old email doesn't count against the new one, upgrading an earlier build's records, that valid requests are accepted and a list leaves nobody out, that filters on `held_for` go by each agency, paging across midnight, who may see a view, that no count or refusal gives away another unit's people (apart from ids and booking numbers, as NOTES.md says), the morning's recomputation, which booking numbers are the same and that only one of two racing clerks gets a number, the letter's words, that the widest filter on any field is quick, and sending, logging and retrying mail through outages, crashes and rejections after the body, with waits that grow to a day. Generated stories of one person's case compare the lists, the due list, the mails and the flag with a plain model. `SMTP_LOGIN` and TLS are tested against a small relay in test/relay.py, but mail has never gone to a real one.
 
 **Limits of mail.** Holds and the victim's email are checked for the last time just before the relay is given a mail's final line, so a hold or a correction that's made in that instant can't stop it. A mail that was begun before a correction may still show the relay the old email, but is dropped at that check. After a crash at that point, or if the relay doesn't confirm a mail, it's sent again, so a victim can get copies. "Sent" means that the relay accepted it, and later bounces aren't seen.
 
