@@ -1,6 +1,6 @@
 # Release notice service
 
-An HTTP service on Postgres for a county records office. Staff enter sentences, credits, outside holds and victims, and save named views of who is leaving. Each morning the service recomputes the release dates. It mails victims ahead of each release, lists those who still have to be told, logs the mails and the clerks' calls and letters, and flags a release whose notice is late. A person with an active hold is listed for transfer instead. NOTES.md has the rules and the open questions.
+An HTTP service on Postgres for a county records office. Staff enter sentences, credits, outside holds and victims, and save named views of who is leaving. Each morning the service recomputes the release dates. It mails victims ahead of each release, lists those who still have to be told, logs the mails and the clerks' calls and letters, and flags a release whose notice is late. A person with an active hold is listed for transfer instead. NOTES.md has the rules.
 
 ## Running it
 Build it with `stet build`, which writes tmp/main. Any number of copies can share a database. To upgrade, stop them all first. A build from before the due list can't keep that list, so the database refuses some of its writes, and once stopped it won't start again.
@@ -72,6 +72,14 @@ A filter or a sort order can name `id`, `booking_number`, `name`, `unit`, `sente
     notice_late and release_date >= 2027-01-01
 
 `held_for` shows the agencies that have an active hold as one text, such as "ICE; Pine County", or null if there are none. **Testing it against text with `=`, `in` or `starts_with` is true just when it's true of one of those agencies,** and `!=` is the opposite of `=`. So `held_for = "ICE"` lists that person, and `held_for != "ICE"` doesn't. Letter case counts for `=` and `in`, while `starts_with` ignores the case of A to Z. Other comparisons, including any with another field, go by the joined text, and so does sorting.
+
+## Limits
+- A release is dated the day that it's recorded, and can't be undone. After one that was recorded by mistake, victims who haven't been told hear that the person "was released", unless they're withdrawn first. A victim who is withdrawn after a release can't be put back.
+- Correcting a person's name or booking number tells no victim, and neither does a release that comes long after its date.
+- A loss beyond what was earned uses up later credits. After a credit of 10 and a loss of 30, the next 20 days of credit don't shorten the sentence.
+- Searches ignore the case of A to Z only, so `name contains "Muñoz"` misses "MUÑOZ". A misspelled `status`, such as "in custody", is accepted and matches nobody.
+- An account's searches aren't limited. On 44,000 records, one that sends dozens of the widest filters at once delays other staff by 7 seconds a request, or more. Alone, such a filter takes under 2 seconds, or about 4 if thousands of people each pass hundreds of its different tests of `held_for`.
+- A relay has about 20 seconds to answer about a recipient, and no setting changes that. If it takes longer, the mail fails as `not_delivered`, and the victim stays on the due list.
 
 ## How far it's checked
 **Proved of the decisions about one case.** Each starts from the case's facts, which leave out tries and victims who have withdrawn. Reading those facts isn't proved, and neither is acting on a decision: saving it, refusing a request, or starting and sending a mail.
