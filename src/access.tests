@@ -1,8 +1,8 @@
 import server/scenarios { checkpoint }
 import server/two_worlds
 import ./helpers {
-  add_phone_victim, add_staff, add_victim, admin, book_in, contact, give_credit, names, put_on_hold,
-  save_view, wait_for_mail, with_server,
+  add_phone_victim, add_staff, add_victim, admin, book_in, contact, filtered, give_credit, names,
+  put_on_hold, save_view, wait_for_mail, with_server,
 }
 
 with scenarios
@@ -51,7 +51,7 @@ test "no count, order or refusal shows that another unit has someone" {
       "days_left < 30",
       "notice_due",
     ]
-    worlds.also_get(filters.map(filter => "/inmates?limit=1&filter={filter.percent_encode()}"))
+    worlds.also_get(filters.map(filter => filtered("/inmates", filter) + "&limit=1"))
     worlds.also_get([
       "/notices?limit=1", "/notices/due?limit=1", "/releases?limit=1", "/transfers?limit=1",
     ])

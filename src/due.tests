@@ -1,16 +1,11 @@
 import server/scenarios { checkpoint, kill, set_peer, start }
 import ./helpers {
   add_phone_victim, add_staff, add_victim, admin, book_in, contact, contact_json, date_of,
-  give_credit, has_notice_due, is_late, lift, mails, names, names_day, pass, put_on_hold, save_view,
-  send_out, with_server, with_upgraded_server,
+  due_names, first_due, give_credit, has_notice_due, is_late, lift, mails, names, names_day, pass,
+  put_on_hold, save_view, send_out, with_server, with_upgraded_server,
 }
 
 with scenarios
-
-fn due_names() -> Text { names(admin(), "/notices/due") }
-
-// A field of the list's first row.
-fn first_due(field: Str) -> Text { admin().get("/notices/due").text_at("items.0.{field}") }
 
 test "a row says whom to tell, how to reach them, and what a mail would say" {
   with_server(() => {

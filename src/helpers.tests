@@ -90,11 +90,23 @@ pub fn send_out(inmate: Str, how: Str) -> Text {
   if reply.status() == 204 { "done" } else { reply.text_at("code") }
 }
 
-// The names in a list, in its order, with spaces between them.
-pub fn names(client: TestClient, path: Str) -> Text {
+// This field of each row of a list, in its order.
+pub fn column(client: TestClient, path: Str, field: Str) -> List<Text> {
   reply = client.get(path)
-  List.filled_by(reply.int_at("items.size"), i => reply.text_at("items.{i}.name")).join(" ")
+  List.filled_by(reply.int_at("items.size"), at => reply.text_at("items.{at}.{field}"))
 }
+
+// The names in a list, with spaces between them.
+pub fn names(client: TestClient, path: Str) -> Text { column(client, path, "name").join(" ") }
+
+pub fn due_names() -> Text { names(admin(), "/notices/due") }
+
+// A field of the due list's first row.
+pub fn first_due(field: Str) -> Text { admin().get("/notices/due").text_at("items.0.{field}") }
+
+pub fn log_size(client: TestClient = admin()) -> Int { client.get("/notices").int_at("items.size") }
+
+pub fn filtered(path: Str, filter: Str) -> Text { "{path}?filter={filter.percent_encode()}" }
 
 pub fn view_json(name: Str, filter: Str, is_shared: Bool = false) -> Text {
   json.object().put("name", name).put("filter", filter).put("is_shared", is_shared).finish()

@@ -4,8 +4,8 @@ import tasks
 import server/scenarios { TestClient, move_clock }
 import server/test_db
 import ./helpers {
-  account_json, book_in, add_staff, admin, give_credit, inmate_json, names, put_on_hold, send_out,
-  with_server, with_upgraded_server,
+  account_json, add_staff, admin, book_in, column, filtered, give_credit, inmate_json, names,
+  put_on_hold, send_out, with_server, with_upgraded_server,
 }
 
 with scenarios
@@ -90,10 +90,7 @@ fn id_at(position: Int) -> Int {
 }
 
 // Every record's number, as it's shown.
-fn numbers() -> List<Text> {
-  roster = admin().get("/inmates?sort=id")
-  List.filled_by(roster.int_at("items.size"), i => roster.text_at("items.{i}.booking_number"))
-}
+fn numbers() -> List<Text> { column(admin(), "/inmates?sort=id", "booking_number") }
 
 test "a number that differs only in case or white space is taken, in every unit" {
   with_server(() => {
@@ -113,8 +110,7 @@ test "a number is filtered as it was typed, and stays taken once its person has 
   with_server(() => {
     expect enter(admin(), "b 1") == "done"
     for (number, found) in [("b 1", "Lee"), ("B1", "")] {
-      filter = "booking_number = '{number}'"
-      expect names(admin(), "/inmates?filter={filter.percent_encode()}") == found
+      expect names(admin(), filtered("/inmates", "booking_number = '{number}'")) == found
     }
 
     give_credit("/inmates/1", 100)

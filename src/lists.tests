@@ -1,13 +1,11 @@
 import json
 import server/scenarios { day, move_clock }
 import ./helpers {
-  add_phone_victim, add_staff, admin, book_in, contact, give_credit, lift, names, pass, put_on_hold,
-  save_view, with_server,
+  add_phone_victim, add_staff, admin, book_in, column, contact, filtered, give_credit, lift, names,
+  pass, put_on_hold, save_view, with_server,
 }
 
 with scenarios
-
-fn filtered(path: Str, filter: Str) -> Text { "{path}?filter={filter.percent_encode()}" }
 
 test "a hold moves a person from the release list to the transfer list, until it's lifted" {
   with_server(() => {
@@ -263,6 +261,8 @@ test "a filter on agencies is checked as it was written" {
 
 // ## Paging across midnight
 
+fn ids_on(path: Str) -> Text { column(admin(), path, "id").join(" ") }
+
 // Gets each list one row at a time, with the first page today and the rest tomorrow. Returns this
 // field of each list's rows, with spaces between them.
 fn paged_overnight(lists: [(Text, Text)]) -> List<Text> {
@@ -331,11 +331,6 @@ test "whatever a list is sorted by, an order that lasts overnight is paged in fu
       expect "{path}: {paged}" == "{path}: {before[at]}"
     }
   })
-}
-
-fn ids_on(path: Str) -> Text {
-  list = admin().get(path)
-  List.filled_by(list.int_at("items.size"), at => list.json_at("items.{at}.id")).join(" ")
 }
 
 test "a list keeps its first day's order, though its rows show today's flags" {

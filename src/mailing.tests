@@ -8,8 +8,8 @@ import server/scenarios {
 }
 import server/test_db
 import ./helpers {
-  add_victim, admin, book_in, contact, correct, give_credit, is_late, lift, mails, names, pass,
-  put_on_hold, send_out, wait_for_mail, with_server,
+  add_victim, admin, book_in, contact, correct, due_names, give_credit, is_late, lift, log_size,
+  mails, pass, put_on_hold, send_out, wait_for_mail, with_server,
 }
 
 with scenarios
@@ -139,7 +139,7 @@ test "a correction ends the wait for a retry only if it changes the email" {
     correct(noor, `{"email":"` + new_name + `@example.org"}`)
     expect first_failure(lee) == "null"
     wait_for_mail(since, new_name, "April 5")
-    expect first_failure(lee) == "null" and names(admin(), "/notices/due") == ""
+    expect first_failure(lee) == "null" and due_names() == ""
     pass(35)
     expect send_out(lee, "release") == "done" and not is_late(lee)
     expect since.outgoing_calls("MAIL").size == 1
@@ -168,12 +168,12 @@ test "a victim whose email is corrected after a late release is told of it, and 
     pass(35)
     expect send_out(lee, "release") == "done" and is_late(lee)
     pass(1)
-    expect has_failure(lee, "refused") and names(admin(), "/notices/due") == "noor"
+    expect has_failure(lee, "refused") and due_names() == "noor"
 
     set_peer("smtp", :ok)
     correct(noor, `{"email":"works@example.org"}`)
     wait_for_mail(since, "works", "was released on Monday, April 5")
-    expect names(admin(), "/notices/due") == "" and is_late(lee)
+    expect due_names() == "" and is_late(lee)
   })
 }
 
@@ -396,7 +396,7 @@ test "a failure at an email that was changed while the relay was slow doesn't co
     expect first_failure(lee) == "null"
 
     expect accept_mail().contains("<{final}@example.org>")
-    expect first_failure(lee) == "null" and names(admin(), "/notices/due") == ""
+    expect first_failure(lee) == "null" and due_names() == ""
   })
 }
 
@@ -433,7 +433,7 @@ test "a mail that the relay has in full before a correction is a notice once it'
     expect play_relay_until("\r\n.\r\n") is not none
     correct(noor, `{"email":"moved@example.org"}`)
     end_mail("250 queued")
-    expect not reject_mail_after_body() and names(admin(), "/notices/due") == ""
+    expect not reject_mail_after_body() and due_names() == ""
     expect admin().get("/notices").text_at("items.0.email") == "noor@example.org"
   })
 }
@@ -519,7 +519,7 @@ test "a letter is dropped if its case changes before the relay takes it" {
     expected = if change == "nothing" { 1 } else { 0 }
     expect mails(since, "vi").size == expected
     logged = if change == "call" { 1 } else { expected }
-    expect admin().get("/notices").int_at("items.size") == logged
+    expect log_size() == logged
   })
 }
 
@@ -548,6 +548,6 @@ test "whatever fails, a victim ends up with the right date, and each mail is in 
     })
 
     expect mails(since, "vi").last() is some(text) and text.contains("April 4")
-    expect mails(since, "vi").size <= admin().get("/notices").int_at("items.size")
+    expect mails(since, "vi").size <= log_size()
   })
 }

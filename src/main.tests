@@ -6,8 +6,8 @@ import server/scenarios {
 }
 import server/test_db
 import ./helpers {
-  add_staff, admin, book_in, contact_json, date_of, is_late, mails, names, names_day, save_view,
-  with_server,
+  add_staff, admin, book_in, contact_json, date_of, is_late, log_size, mails, names, names_day,
+  pass, save_view, with_server,
 }
 
 with scenarios
@@ -300,8 +300,7 @@ fn Story.check_mail(edit self) {
 
   for mailbox, count in @mail_counts { expect mails(@since, mailbox).size == count }
 
-  expect @clerk.get("/notices").int_at("items.size")
-    == @victims.sum(victim => victim.told.size + victim.tried_on.size)
+  expect log_size(@clerk) == @victims.sum(victim => victim.told.size + victim.tried_on.size)
 }
 
 fn Story.check_due_list(self) {
@@ -331,7 +330,7 @@ fn Story.check_record(self) {
     expect names(@outsider, "{@view}/{list}") == ""
   }
 
-  expect @outsider.get("/notices").int_at("items.size") == 0
+  expect log_size(@outsider) == 0
 }
 
 // Lee begins in unit C, with 45 days to serve and one victim. Returns how the story ended.

@@ -2,8 +2,8 @@ import tasks
 import server/scenarios { becomes_true, checkpoint, move_clock }
 import ./helpers {
   add_phone_victim, add_staff, add_victim, admin, book_in, contact, contact_json, date_of,
-  give_credit, is_late, mails, names, names_day, pass, put_on_hold, send_out, wait_for_mail,
-  with_server,
+  due_names, first_due, give_credit, is_late, log_size, mails, names_day, pass, put_on_hold,
+  send_out, wait_for_mail, with_server,
 }
 
 with scenarios
@@ -31,13 +31,11 @@ test "the log has each notice as it was sent, newest first, for the unit's clerk
     expect admin().get(about_lee).int_at("items.size") == 1
 
     ann = add_staff("ann", "clerk", ["D"])
-    expect ann.get("/notices").int_at("items.size") == 1 and not ann.get("/notices").contains("Lee")
+    expect log_size(ann) == 1 and not ann.get("/notices").contains("Lee")
     expect ann.get(about_lee).int_at("items.size") == 0
     expect add_staff("bo", "viewer", ["C"]).get("/notices").status() == 403
   })
 }
-
-fn log_size() -> Int { admin().get("/notices").int_at("items.size") }
 
 test "a contact is logged with its method, its note and its clerk, and dated by the office's clock" {
   (method, reached) = (each("phone", "post", "in_person"), each(true, false))
@@ -174,12 +172,12 @@ test "a letter with a date that was then put right is logged, and its victim is 
     expect contact(pat, 80, method: "post") == "date_changed"
     expect contact(pat, 80, method: "post", other_date: true) == "done"
     expect admin().get("/notices").text_at("items.0.release_date") == "{date_of(80)}"
-    expect admin().get("/notices/due").text_at("items.0.release_date") == "{date_of(35)}"
+    expect first_due("release_date") == "{date_of(35)}"
     expect log_size() == 2 and not is_late(lee)
 
     pass(3)
     if is_called { expect contact(pat, 35) == "done" }
-    expect names(admin(), "/notices/due") == if is_called { "" } else { "Pat" }
+    expect due_names() == if is_called { "" } else { "Pat" }
     expect not is_late(lee)
     pass(1)
     expect is_late(lee) == not is_called
@@ -238,7 +236,7 @@ test "other_date logs any date on the calendar" {
       body = contact_json(0, other_date: true).replace("2027-03-01", date)
       expect admin().post("{pat}/notices", body).status() == 204
       expect admin().get("/notices").text_at("items.0.release_date") == date
-      expect names(admin(), "/notices/due") == "pat"
+      expect due_names() == "pat"
     }
 
     // The database's calendar has no year 0.
@@ -254,7 +252,7 @@ test "a victim who is told another date while their mail is under way hears the 
       expect contact(add_victim(lee, "vi"), 80, other_date: true) == "done"
     })
 
-    expect becomes_true(1m, () => names(admin(), "/notices/due") == "")
+    expect becomes_true(1m, () => due_names() == "")
     expect admin().get("/notices").text_at("items.0.release_date") == "{date_of(35)}"
   })
 }

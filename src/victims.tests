@@ -2,9 +2,9 @@ import json
 import tasks
 import server/scenarios { becomes_true, checkpoint, day, kill, move_clock, start, wait }
 import ./helpers {
-  add_phone_victim, add_staff, add_victim, admin, book_in, contact, correct, date_of, give_credit,
-  has_notice_due, is_late, lift, mails, names, names_day, pass, put_on_hold, send_out, save_view,
-  wait_for_mail, with_server, with_upgraded_server,
+  add_phone_victim, add_staff, add_victim, admin, book_in, contact, correct, date_of, due_names,
+  filtered, give_credit, has_notice_due, is_late, lift, mails, names, names_day, pass, put_on_hold,
+  save_view, send_out, wait_for_mail, with_server, with_upgraded_server,
 }
 
 with scenarios
@@ -30,7 +30,7 @@ test "a victim who registers after the deadline makes the release late, unless i
     (lee, kim) = (book_in(admin(), "Lee", days: 29), book_in(admin(), "Kim", days: 30))
     expect not is_late(lee)
     for inmate in [lee, kim] { _ = add_victim(inmate, "vi") }
-    expect names(admin(), "/releases?filter=notice_late") == "Lee"
+    expect names(admin(), filtered("/releases", "notice_late")) == "Lee"
 
     hold = put_on_hold(lee)
     expect not is_late(lee)
@@ -67,9 +67,9 @@ test "a viewer can filter and sort by whether a notice is due, from the midnight
     (pat, sam) = (add_phone_victim(lee, "pat"), add_phone_victim(lee, "sam"))
     bo = add_staff("bo", "viewer", ["C"])
     move_clock(20h)  // to 23:00
-    expect names(bo, "/releases?filter=notice_due") == ""
+    expect names(bo, filtered("/releases", "notice_due")) == ""
     move_clock(1h)
-    expect names(bo, "/releases?filter=notice_due") == "Lee"
+    expect names(bo, filtered("/releases", "notice_due")) == "Lee"
     expect names(bo, "/inmates?sort=-notice_due") == "Lee Kim"
 
     expect contact(pat, 38) == "done" and has_notice_due(lee)
@@ -126,7 +126,7 @@ test "a victim with no email is never mailed, holds up nobody's mail, and counts
   with_server(() => {
     (since, lee) = (checkpoint(), book_in(admin(), "Lee", days: 30))
     _ = add_phone_victim(lee, "pat")
-    expect names(admin(), "/releases?filter=notice_requested") == "Lee"
+    expect names(admin(), filtered("/releases", "notice_requested")) == "Lee"
     _ = add_victim(lee, "vi")
     wait_for_mail(since, "vi", "March 31")
 
@@ -211,7 +211,7 @@ test "a victim who knows the date isn't mailed again, and hears of the next at t
     expect listed.int_at("items.size") == 1 and vi == "{lee}/victims/{listed.int_at("items.0.id")}"
     expect listed.text_at("items.0.email") == "moved@example.org"
     expect since.outgoing_calls("MAIL").size == 1
-    expect names(admin(), "/notices/due") == "" and not is_late(lee)
+    expect due_names() == "" and not is_late(lee)
 
     pass(1)
     give_credit(lee, 2)
@@ -249,7 +249,7 @@ test "the due list has the corrected details and the earlier tries, and a first 
     pass(1)
     correct(pat, `{"email":"pat@example.org"}`)
     wait_for_mail(since, "pat", "Dear Pat Roe")
-    expect names(admin(), "/notices/due") == ""
+    expect due_names() == ""
     pass(35)
     expect send_out(lee, "release") == "done" and not is_late(lee)
   })
@@ -266,11 +266,11 @@ test "a victim whose email is removed is never mailed, and keeps their last way 
     expect first_details(lee) == `"Vi" null "555-0100" null`
 
     pass(11)
-    expect names(admin(), "/notices/due") == ""
+    expect due_names() == ""
     pass(1)
     expect admin().get("/notices/due").json_at("items.0.email") == "null"
     pass(37)
-    expect names(admin(), "/notices/due") == "Vi" and since.outgoing_calls("MAIL").is_empty()
+    expect due_names() == "Vi" and since.outgoing_calls("MAIL").is_empty()
   })
 }
 
@@ -283,7 +283,7 @@ test "a victim who is given an email under a hold is mailed once it's lifted" {
     pass(13)
     correct(pat, `{"email":"pat@example.org"}`)
     pass(2)
-    expect since.outgoing_calls("MAIL").is_empty() and names(admin(), "/notices/due") == ""
+    expect since.outgoing_calls("MAIL").is_empty() and due_names() == ""
 
     lift(hold)
     pass(0)
@@ -402,7 +402,7 @@ test "such an email that's already stored works, until it's changed" {
   with_upgraded_server(registered_by_earlier_build, () => {
     (since, vi) = (checkpoint(), "/inmates/1/victims/1")
     expect names(admin(), "/inmates/1/victims") == "Vi Wu"
-    expect names(admin(), "/notices/due") == "Vi Wu"
+    expect due_names() == "Vi Wu"
     pass(1)
     expect since.outgoing_calls("MAIL vi@example").size == 1 and mails(since, "wu").size == 1
 
