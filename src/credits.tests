@@ -2,8 +2,8 @@ import json
 import tasks
 import server/scenarios { becomes_true, checkpoint, day, kill, move_clock, start, wait }
 import ./helpers {
-  add_staff, add_victim, admin, book_in, date_of, give_credit, is_late, lift, mails, names,
-  names_day, pass, put_on_hold, send_out, with_server, with_upgraded_server,
+  add_staff, add_victim, admin, book_in, date_of, give_credit, is_late, let_jobs_run, lift, mails,
+  names, names_day, pass, put_on_hold, send_out, with_server, with_upgraded_server,
 }
 
 with scenarios
@@ -151,7 +151,7 @@ test "a credit that's undone before its day moves the date back, and the victim 
     pass(10)
     give_credit(lee, -60, "{date_of(40)}")
     expect is_due_on(lee, 100)
-    wait(3s)
+    let_jobs_run()
     expect mails(since, "lee") is [first, second]
       and names_day(first, 40)
       and names_day(second, 100)
@@ -171,7 +171,7 @@ test "a held person's date looks ahead too, until a hold that's lifted after it 
     pass(11)
     expect mails(since, "lee").is_empty()
     lift(hold)
-    wait(3s)
+    let_jobs_run()
     expect is_due_on(lee, 50) and is_late(lee)
     expect mails(since, "lee") is [only] and names_day(only, 50)
   })

@@ -5,8 +5,8 @@ import server/db { Db }
 import server/scenarios { checkpoint }
 import server/test_db
 import ./helpers {
-  add_phone_victim, add_victim, admin, book_in, contact, correct, give_credit, is_late, lift,
-  put_on_hold, wait_for_mail, with_server, with_upgraded_server,
+  add_phone_victim, add_victim, admin, book_in, contact, correct_details, give_credit, is_late,
+  lift, put_on_hold, wait_for_mail, with_server, with_upgraded_server,
 }
 
 with scenarios
@@ -258,9 +258,9 @@ test "no mail is logged to an email that was replaced or removed" {
     since = checkpoint()
     vi = add_victim(book_in(admin(), "Lee", days: 20), "vi")
     wait_for_mail(since, "vi", "Lee")
-    correct(vi, correction)
+    correct_details(vi, correction)
     expect log_again().contains("mail_is_to_current_email")
-    correct(vi, `{"email":"vi@example.org"}`)
+    correct_details(vi, `{"email":"vi@example.org"}`)
     expect log_again() == "saved"
   })
 }

@@ -1,8 +1,9 @@
 import server/scenarios { checkpoint, kill, set_peer, start }
 import ./helpers {
-  add_phone_victim, add_staff, add_victim, admin, book_in, contact, contact_json, date_of,
-  due_names, first_due, give_credit, has_notice_due, is_late, lift, mails, names, names_day, pass,
-  put_on_hold, save_view, send_out, with_server, with_upgraded_server,
+  add_phone_victim, add_postal_victim, add_staff, add_victim, admin, book_in, contact, contact_json,
+  date_of, due_names, first_due, give_credit, has_notice_due, is_late, let_jobs_run, lift, mails,
+  names, names_day, pass, put_on_hold, register, save_view, send_out, with_server,
+  with_upgraded_server, withdraw,
 }
 
 with scenarios
@@ -11,9 +12,9 @@ test "a row says whom to tell, how to reach them, and what a mail would say" {
   with_server(() => {
     _ = book_in(admin(), "Kim")
     (since, lee) = (checkpoint(), book_in(admin(), "Lee", days: 35))
-    _ = admin().post("{lee}/victims", `{"name":"vi","phone":"555-0100","address":"1 Elm St"}`)
+    _ = register(lee, `{"name":"vi","phone":"555-0100","address":"1 Elm St"}`)
     _ = add_victim(lee, "vi")
-    pass(0)
+    let_jobs_run()
 
     list = admin().get("/notices/due")
     expect list.int_at("items.size") == 1
@@ -70,7 +71,7 @@ test "a new NOTICE_DAYS moves the deadline of someone in custody, but not of som
 
     kill()
     start(["NOTICE_DAYS=60"])
-    pass(0)
+    let_jobs_run()
     expect contact(sam, 1, reached: false) == "done" and due_names() == "sam pat"
     list = admin().get("/notices/due")
     expect list.text_at("items.0.deadline") == "{date_of(-29)}"
@@ -135,15 +136,14 @@ test "a try is no notice, and a call after the deadline leaves the release late"
 test "a victim whose mail is refused is listed, and a call ends the retries" {
   with_server(() => {
     lee = book_in(admin(), "Lee", days: 35)
-    added = admin().post("{lee}/victims", `{"name":"pat","address":"1 Elm St"}`)
-    pat = "{lee}/victims/{added.int_at("id")}"
+    pat = add_postal_victim(lee, "pat")
     set_peer("smtp", :status(550))
     noor = add_victim(lee, "noor")
-    pass(0)
+    let_jobs_run()
     set_peer("smtp", :ok)
     since = checkpoint()
     _ = add_victim(lee, "vi")
-    pass(0)
+    let_jobs_run()
     expect mails(since, "vi").size == 1 and due_names() == "pat noor"
     expect admin().get("/notices/due").text_at("items.1.mail_failure") == "refused"
 
@@ -165,14 +165,14 @@ test "a date that moves and moves back is still known to a victim who was only t
 
     pass(1)
     give_credit(lee, 5)
-    pass(0)
+    let_jobs_run()
     expect mails(since, "vi") is [only] and names_day(only, 95)
     expect due_names() == "pat" and first_due("deadline") == "{date_of(65)}"
     expect contact(pat, 95, reached: false) == "done"
 
     pass(1)
     give_credit(lee, -5)
-    pass(0)
+    let_jobs_run()
     expect due_names() == ""
     expect mails(since, "vi") is [_, second] and names_day(second, 100)
 
@@ -217,7 +217,7 @@ test "only the unit's clerks see the list and record contacts, for victims who h
     expect cy.post("{pat}/notices", contact_json(35)).status() == 404
     expect admin().post("{pat}/notices", contact_json(35, method: "email")).status() == 400
 
-    expect admin().post("{pat}/withdraw", "").status() == 204
+    withdraw(pat)
     expect due_names() == "sam" and contact(pat, 35) == "already_withdrawn"
   })
 }

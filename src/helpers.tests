@@ -27,9 +27,17 @@ pub fn with_server(scene: fn()) {
   test_db.run(main.main, database.Migrations.steps, settings: server_settings(), scene)
 }
 
-// Starts the server on rows that were stored when `told_in_time_or_flagged` was the last migration.
+// Returns the migrations that come before the first one whose SQL has these words.
+fn steps_before(words: Str) -> List<db.Step> {
+  steps = database.Migrations.steps
+  first = steps.find_where(step => step.statement().with_placeholders().contains(words))
+  copy steps[..(first else panic("no migration has those words"))]
+}
+
+// Starts the server on rows from a build that had no check for twin booking numbers, no contacts
+// and no due list.
 pub fn with_upgraded_server(rows: Sql, scene: fn()) {
-  earlier = database.Migrations.steps[..20]
+  earlier = steps_before("create function booking_key")
   test_db.run(main.main, earlier, settings: server_settings(), inserts: [rows], scene)
 }
 
@@ -117,20 +125,31 @@ pub fn save_view(client: TestClient, name: Str, filter: Str, is_shared: Bool = f
   "/views/{client.post("/views", view_json(name, filter, is_shared)).int_at("id")}"
 }
 
-// Registers NAME@example.org, and returns the new victim's path.
+// Returns the new victim's path, as the next three do.
+pub fn register(inmate: Str, body: Str, clerk: TestClient = admin()) -> Text {
+  "{inmate}/victims/{clerk.post("{inmate}/victims", body).int_at("id")}"
+}
+
+// Registers a victim who has only an email, which is NAME@example.org.
 pub fn add_victim(inmate: Str, name: Str) -> Text {
-  body = json.object().put("name", name).put("email", "{name}@example.org").finish()
-  "{inmate}/victims/{admin().post("{inmate}/victims", body).int_at("id")}"
+  register(inmate, json.object().put("name", name).put("email", "{name}@example.org").finish())
 }
 
-// Registers a victim who has only a phone, and returns their path.
 pub fn add_phone_victim(inmate: Str, name: Str) -> Text {
-  body = json.object().put("name", name).put("phone", "555-0100").finish()
-  "{inmate}/victims/{admin().post("{inmate}/victims", body).int_at("id")}"
+  register(inmate, json.object().put("name", name).put("phone", "555-0100").finish())
 }
 
-// Corrects the victim at this path.
-pub fn correct(victim: Str, body: Str) { expect admin().patch(victim, body).status() == 204 }
+pub fn add_postal_victim(inmate: Str, name: Str) -> Text {
+  register(inmate, json.object().put("name", name).put("address", "1 Elm St").finish())
+}
+
+pub fn correct_details(victim: Str, body: Str) {
+  expect admin().patch(victim, body).status() == 204
+}
+
+pub fn withdraw(victim: Str, clerk: TestClient = admin()) {
+  expect clerk.post("{victim}/withdraw", "").status() == 204
+}
 
 pub fn contact_json(
   release_day: Int,
@@ -159,10 +178,12 @@ pub fn contact(
   if reply.status() == 204 { "done" } else { reply.text_at("code") }
 }
 
-// Moves the clock on, and lets the jobs run.
+// Waits long enough for the jobs to notice what's due, and do it.
+pub fn let_jobs_run() { wait(3s) }
+
 pub fn pass(days: Int) {
   move_clock(day * days)
-  wait(3s)
+  let_jobs_run()
 }
 
 pub fn has_notice_due(inmate: Str) -> Bool { admin().get(inmate).json_at("notice_due") == "true" }

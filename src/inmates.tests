@@ -75,7 +75,7 @@ fn enter(clerk: TestClient, number: Str, unit: Str = "C") -> Text {
   reply.text_at("code")
 }
 
-fn correct(clerk: TestClient, id: Int, number: Str) -> Text {
+fn renumber(clerk: TestClient, id: Int, number: Str) -> Text {
   reply = clerk.patch("/inmates/{id}", json.object().put("booking_number", number).finish())
   if reply.status() == 204 { return "done" }
   expect reply.status() == 409
@@ -100,8 +100,8 @@ test "a number that differs only in case or white space is taken, in every unit"
       expect enter(ann, twin) == taken and enter(bo, twin, unit: "D") == taken
     }
 
-    expect enter(bo, "B1", unit: "D") == "done" and correct(bo, id_at(1), "b-1") == taken
-    expect correct(ann, 1, "b-1") == "done"
+    expect enter(bo, "B1", unit: "D") == "done" and renumber(bo, id_at(1), "b-1") == taken
+    expect renumber(ann, 1, "b-1") == "done"
     expect numbers() == ["b-1", "B1"]
   })
 }
@@ -146,10 +146,10 @@ test "twins that an earlier build stored can be found and corrected, and never g
       expect admin().patch("/inmates/{id}", `{"name":"Max"}`).status() == 204
     }
 
-    expect correct(admin(), 2, "B-1 ") == "done" and correct(admin(), 2, "b-1") == taken
+    expect renumber(admin(), 2, "B-1 ") == "done" and renumber(admin(), 2, "b-1") == taken
     expect enter(admin(), "b-1") == taken
 
-    expect correct(admin(), 1, "B-2") == "done" and twins().is_empty()
+    expect renumber(admin(), 1, "B-2") == "done" and twins().is_empty()
     expect enter(admin(), "b-1") == taken
   })
 }
@@ -205,7 +205,7 @@ test "a number is refused exactly when another record has the same one" (typings
       holder = stored.find_where(other => plain_spelling(other) == plain_spelling(number))
       if typing.corrects is some(at) and at < stored.size {
         is_free = holder is none or holder == some(at)
-        expect correct(admin(), id_at(at), number) == if is_free { "done" } else { taken }
+        expect renumber(admin(), id_at(at), number) == if is_free { "done" } else { taken }
         if is_free { stored[at] = number }
       } else {
         expect enter(admin(), number) == if holder is none { "done" } else { taken }
@@ -225,7 +225,7 @@ test "of clerks who enter or correct to the same number at once, only one succee
     for (clerk, unit) in clerks { expect enter(clerk, "{unit}-9", unit) == "done" }
     outcomes = simulate(only: [], () => tasks.map_index(2, i => {
       ((clerk, unit), number) = (clerks[i], if i == 0 { "B-1" } else { second })
-      if i < corrections { correct(clerk, i + 1, number) } else { enter(clerk, number, unit) }
+      if i < corrections { renumber(clerk, i + 1, number) } else { enter(clerk, number, unit) }
     }))
 
     expect outcomes.sorted() == [taken, "done"]

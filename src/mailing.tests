@@ -8,8 +8,9 @@ import server/scenarios {
 }
 import server/test_db
 import ./helpers {
-  add_victim, admin, book_in, contact, correct, due_names, give_credit, is_late, lift, log_size,
-  mails, pass, put_on_hold, send_out, wait_for_mail, with_server,
+  add_victim, admin, book_in, contact, correct_details, due_names, give_credit, is_late,
+  let_jobs_run, lift, log_size, mails, pass, put_on_hold, send_out, wait_for_mail, with_server,
+  withdraw,
 }
 
 with scenarios
@@ -19,7 +20,7 @@ test "each victim is mailed once, a week before the deadline, and the release is
     since = checkpoint()
     lee = book_in(admin(), "Lee", days: 38)
     for name in ["vi", "wu"] { _ = add_victim(lee, name) }
-    _ = admin().post("{add_victim(lee, "gone")}/withdraw", "")
+    withdraw(add_victim(lee, "gone"))
     expect consistently(5s, () => since.outgoing_calls("MAIL").is_empty())
 
     move_clock(day)
@@ -129,14 +130,14 @@ test "a correction ends the wait for a retry only if it changes the email" {
 
     set_peer("smtp", :ok)
     since = checkpoint()
-    correct(noor, `{"phone":"555-0100","email":"noor@example.org"}`)
-    correct(noor, `{"name":"Noor Roe","address":"1 Elm St"}`)
+    correct_details(noor, `{"phone":"555-0100","email":"noor@example.org"}`)
+    correct_details(noor, `{"name":"Noor Roe","address":"1 Elm St"}`)
     expect consistently(5s, () => since.outgoing_calls("MAIL").is_empty())
     due = admin().get("/notices/due")
     expect due.text_at("items.0.phone") == "555-0100"
     expect due.text_at("items.0.mail_failure") == "refused"
 
-    correct(noor, `{"email":"` + new_name + `@example.org"}`)
+    correct_details(noor, `{"email":"` + new_name + `@example.org"}`)
     expect first_failure(lee) == "null"
     wait_for_mail(since, new_name, "April 5")
     expect first_failure(lee) == "null" and due_names() == ""
@@ -154,7 +155,7 @@ test "removing an email that failed clears its failure, and ends the retries" {
     expect has_failure(lee, "refused")
 
     set_peer("smtp", :ok)
-    correct(noor, `{"email":null,"phone":"555-0100"}`)
+    correct_details(noor, `{"email":null,"phone":"555-0100"}`)
     pass(2)
     expect first_failure(lee) == "null" and mails(since, "noor").is_empty()
   })
@@ -171,7 +172,7 @@ test "a victim whose email is corrected after a late release is told of it, and 
     expect has_failure(lee, "refused") and due_names() == "noor"
 
     set_peer("smtp", :ok)
-    correct(noor, `{"email":"works@example.org"}`)
+    correct_details(noor, `{"email":"works@example.org"}`)
     wait_for_mail(since, "works", "was released on Monday, April 5")
     expect due_names() == "" and is_late(lee)
   })
@@ -253,7 +254,7 @@ fn pass_days(days: Int, ending: Ending) {
 
   for _ in 0..days * 8 {
     move_clock(3h)
-    wait(3s)
+    let_jobs_run()
     if ending == :lease_lost { wait(11m, jumps: 2) }
     if ending == :crashed {
       kill()
@@ -390,7 +391,10 @@ test "a failure at an email that was changed while the relay was slow doesn't co
     lee = book_in(admin(), "Lee", days: 35)
     noor = add_victim(lee, "noor")
     expect play_relay_until(slow_at) is some(heard) and heard.contains("<noor@example.org>")
-    for name in ["works", final] { correct(noor, `{"email":"` + name + `@example.org"}`) }
+    for name in ["works", final] {
+      correct_details(noor, `{"email":"` + name + `@example.org"}`)
+    }
+
     end_mail(answer)
     wait(1s)
     expect first_failure(lee) == "null"
@@ -405,7 +409,7 @@ test "a mail whose email is changed before its last line is dropped, and goes to
     use_relay_by_hand()
     noor = add_victim(book_in(admin(), "Lee", days: 35), "noor")
     expect play_relay_until("DATA") is not none
-    correct(noor, `{"email":"moved@example.org"}`)
+    correct_details(noor, `{"email":"moved@example.org"}`)
     expect not write("relay", "354 go ahead\r\n", 5s).any(said => said.body.contains("\r\n.\r\n"))
 
     expect accept_mail().contains("<moved@example.org>")
@@ -420,7 +424,7 @@ test "a failure counts if the email was left alone while the relay was slow" {
     lee = book_in(admin(), "Lee", days: 35)
     noor = add_victim(lee, "noor")
     expect play_relay_until("RCPT TO") is not none
-    correct(noor, `{"name":"Noor Roe","email":"noor@example.org"}`)
+    correct_details(noor, `{"name":"Noor Roe","email":"noor@example.org"}`)
     end_mail("550 5.1.1 no such user")
     expect has_failure(lee, "refused") and not reject_mail_after_body()
   })
@@ -431,7 +435,7 @@ test "a mail that the relay has in full before a correction is a notice once it'
     use_relay_by_hand()
     noor = add_victim(book_in(admin(), "Lee", days: 35), "noor")
     expect play_relay_until("\r\n.\r\n") is not none
-    correct(noor, `{"email":"moved@example.org"}`)
+    correct_details(noor, `{"email":"moved@example.org"}`)
     end_mail("250 queued")
     expect not reject_mail_after_body() and due_names() == ""
     expect admin().get("/notices").text_at("items.0.email") == "noor@example.org"
@@ -454,7 +458,7 @@ test "the waits between failed mails begin again at a new email, and grow again"
         expect reject_mail_after_body()
       }
 
-      for name in ["between", final] { correct(vi, `{"email":"` + name + `@example.org"}`) }
+      for name in ["between", final] { correct_details(vi, `{"email":"` + name + `@example.org"}`) }
     }
   })
 }
@@ -504,11 +508,11 @@ test "a letter is dropped if its case changes before the relay takes it" {
       letter = letters.owed_to(case, case.victims[0]) else panic("a letter is owed")
       match change {
         "hold" => _ = put_on_hold(lee)
-        "withdrawal" => _ = admin().post("{victim}/withdraw", "")
+        "withdrawal" => withdraw(victim)
         "credit" => give_credit(lee, 1)
         "call" => expect contact(victim, 30) == "done"
-        "name" => correct(victim, `{"name":"Vi Roe"}`)
-        "no email" => correct(victim, `{"email":null,"phone":"555-0100"}`)
+        "name" => correct_details(victim, `{"name":"Vi Roe"}`)
+        "no email" => correct_details(victim, `{"email":null,"phone":"555-0100"}`)
         else => {}
       }
 

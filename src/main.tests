@@ -6,8 +6,8 @@ import server/scenarios {
 }
 import server/test_db
 import ./helpers {
-  add_staff, admin, book_in, contact_json, date_of, is_late, log_size, mails, names, names_day,
-  pass, save_view, with_server,
+  add_staff, admin, book_in, contact_json, date_of, is_late, let_jobs_run, log_size, mails, names,
+  names_day, pass, register, save_view, with_server, withdraw,
 }
 
 with scenarios
@@ -176,7 +176,7 @@ fn Story.index_of(self, position: Int) -> Int { @victims.size - 1 - position % @
 
 // Gives a victim a phone, and whatever `change` makes of their name and mailbox. It's given a word
 // that's new to the story.
-fn Story.correct(edit self, position: Int, change: fn(edit Registered, Text)) {
+fn Story.correct_details(edit self, position: Int, change: fn(edit Registered, Text)) {
   at = @index_of(position)
   var victim = copy @victims[at]
   @corrections += 1
@@ -249,12 +249,12 @@ fn Story.play(edit self, step: Step) {
     :call_in_vain(position) => @call(position, reached: false)
     :misinform(position, shift) => @call(position, reached: true, shift: shift)
     :misinform_in_vain(position, shift) => @call(position, reached: false, shift: shift)
-    :correct_name(position) => @correct(position, (victim, word) => victim.name = word)
-    :correct_email(position) => @correct(position, (victim, word) => victim.mailbox = word)
-    :remove_email(position) => @correct(position, (victim, _) => victim.mailbox = none)
+    :correct_name(position) => @correct_details(position, (victim, word) => victim.name = word)
+    :correct_email(position) => @correct_details(position, (victim, word) => victim.mailbox = word)
+    :remove_email(position) => @correct_details(position, (victim, _) => victim.mailbox = none)
     :withdraw => if @victims.find_where(victim => not victim.has_withdrawn) is some(first) {
       expect @outsider.post("{@victims[first].path}/withdraw", "").status() == 404
-      expect @clerk.post("{@victims[first].path}/withdraw", "").status() == 204
+      withdraw(@victims[first].path, @clerk)
       @victims[first].has_withdrawn = true
     }
     :change_unit => {
@@ -521,12 +521,9 @@ fn set_up_unit(name: Str) -> Customer {
   for kind in ["free", "held", "free-too", "held-too"] {
     inmate = book_in(clerk, "{name}-{kind}", unit: name, days: 1)
     _ = clerk.post("{inmate}/credits", `{"days":1,"reason":"work"}`)
-    _ = clerk.post(
-      "{inmate}/victims",
-      `{"name":"Vi the victim","email":"` + "{name}@example.org" + `"}`,
-    )
+    _ = register(inmate, `{"name":"Vi the victim","email":"` + "{name}@example.org" + `"}`, clerk)
     by_post = `{"name":"Pat the victim","phone":"555-0100 ` + name + `","address":"1 Elm St"}`
-    pat = "{inmate}/victims/{clerk.post("{inmate}/victims", by_post).int_at("id")}"
+    pat = register(inmate, by_post, clerk)
     _ = clerk.post("{pat}/notices", contact_json(0, reached: false, other_date: false))
     _ = clerk.post("{pat}/notices", contact_json(9, other_date: true))
     _ = clerk.patch(pat, `{"address":"2 Elm St"}`)
@@ -540,7 +537,7 @@ fn set_up_unit(name: Str) -> Customer {
   view = "/views/{clerk.post("/views", sorted).int_at("id")}"
   _ = clerk.put(view, sorted)
 
-  wait(3s)
+  let_jobs_run()
   for list in [
     "/releases",
     "/transfers",

@@ -1,9 +1,9 @@
 import tasks
 import server/scenarios { becomes_true, checkpoint, move_clock }
 import ./helpers {
-  add_phone_victim, add_staff, add_victim, admin, book_in, contact, contact_json, date_of,
-  due_names, first_due, give_credit, is_late, log_size, mails, names_day, pass, put_on_hold,
-  send_out, wait_for_mail, with_server,
+  add_phone_victim, add_postal_victim, add_staff, add_victim, admin, book_in, contact, contact_json,
+  date_of, due_names, first_due, give_credit, is_late, let_jobs_run, log_size, mails, names_day,
+  pass, put_on_hold, send_out, wait_for_mail, with_server, withdraw,
 }
 
 with scenarios
@@ -79,7 +79,7 @@ test "a contact is refused for a hold, or else a withdrawal, or else another dat
     lee = book_in(admin(), "Lee")
     pat = add_phone_victim(lee, "pat")
     expect contact(pat, 99, reached) == "date_changed"
-    _ = admin().post("{pat}/withdraw", "")
+    withdraw(pat)
     expect contact(pat, 99, reached) == "already_withdrawn"
     _ = put_on_hold(lee)
     expect contact(pat, 99, reached) == "held"
@@ -161,8 +161,7 @@ test "a letter with a date that was then put right is logged, and its victim is 
   is_called = each(true, false)
   with_server(() => {
     lee = book_in(admin(), "Lee", days: 35)
-    by_post = `{"name":"Pat","address":"1 Elm St"}`
-    pat = "{lee}/victims/{admin().post("{lee}/victims", by_post).int_at("id")}"
+    pat = add_postal_victim(lee, "Pat")
     expect contact(pat, 35, method: "post") == "done"
     for body in [`{"sentence_days":80}`, `{"sentence_days":35}`] {
       pass(1)
@@ -194,12 +193,12 @@ test "only a contact that reached a victim with another date has them mailed aga
     pass(10)
     for (named_day, reached) in [(35, true), (80, false)] {
       expect contact(vi, named_day, reached, other_date: true) == "done"
-      pass(0)
+      let_jobs_run()
       expect mails(since, "vi").size == 1 and not is_late(lee)
     }
 
     expect contact(vi, 80, other_date: true) == "done" and is_late(lee)
-    pass(0)
+    let_jobs_run()
     expect mails(since, "vi") is [_, second] and names_day(second, 35) and is_late(lee)
 
     pass(25)
@@ -221,7 +220,7 @@ test "other_date is offered only in custody, and doesn't get past a hold or a wi
     has_left = admin().post("{pat}/notices", contact_json(80, reached, other_date: true))
     expect has_left.text_at("code") == "date_changed" and not has_left.contains("other_date")
 
-    _ = admin().post("{sam}/withdraw", "")
+    withdraw(sam)
     expect contact(sam, 80, reached, other_date: true) == "already_withdrawn"
     _ = put_on_hold(kim)
     expect contact(sam, 80, reached, other_date: true) == "held"

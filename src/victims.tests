@@ -2,9 +2,10 @@ import json
 import tasks
 import server/scenarios { becomes_true, checkpoint, day, kill, move_clock, start, wait }
 import ./helpers {
-  add_phone_victim, add_staff, add_victim, admin, book_in, contact, correct, date_of, due_names,
-  filtered, give_credit, has_notice_due, is_late, lift, mails, names, names_day, pass, put_on_hold,
-  save_view, send_out, wait_for_mail, with_server, with_upgraded_server,
+  add_phone_victim, add_postal_victim, add_staff, add_victim, admin, book_in, contact,
+  correct_details, date_of, due_names, filtered, give_credit, has_notice_due, is_late, let_jobs_run,
+  lift, mails, names, names_day, pass, put_on_hold, register, save_view, send_out, wait_for_mail,
+  with_server, with_upgraded_server, withdraw,
 }
 
 with scenarios
@@ -17,7 +18,7 @@ test "a view finds the releases in the next 14 days with victim notice requested
 
     _ = book_in(admin(), "Nobody", days: 3)
     withdrawn = add_victim(book_in(admin(), "Withdrawn", days: 3), "vi")
-    expect admin().post("{withdrawn}/withdraw", "").status() == 204
+    withdraw(withdrawn)
     expect admin().post("{withdrawn}/withdraw", "").status() == 409
 
     view = save_view(admin(), "Soon", "days_left <= 14 and notice_requested")
@@ -45,7 +46,7 @@ test "a late release goes ahead, and stays flagged" {
     victim = add_victim(lee, "vi")
     move_clock(day)
     expect admin().post("{lee}/release", "").status() == 204
-    expect admin().post("{victim}/withdraw", "").status() == 204
+    withdraw(victim)
     expect is_late(lee)
   })
 }
@@ -109,8 +110,8 @@ test "a victim needs an email, a phone or an address, and may share the last two
 test "the list of victims has each way to reach them, or null" {
   with_server(() => {
     lee = book_in(admin(), "Lee")
-    _ = admin().post("{lee}/victims", `{"name":"Pat","address":"1 Elm St"}`)
-    _ = admin().post("{lee}/victims", `{"name":"Vi","email":"vi@example.org","phone":"555-0100"}`)
+    _ = add_postal_victim(lee, "Pat")
+    _ = register(lee, `{"name":"Vi","email":"vi@example.org","phone":"555-0100"}`)
     listed = admin().get("{lee}/victims")
     for (field, pats, vis) in [
       ("email", "null", `"vi@example.org"`),
@@ -130,8 +131,7 @@ test "a victim with no email is never mailed, holds up nobody's mail, and counts
     _ = add_victim(lee, "vi")
     wait_for_mail(since, "vi", "March 31")
 
-    move_clock(day)
-    wait(3s)
+    pass(1)
     expect is_late(lee) and since.outgoing_calls("MAIL").size == 1
     expect admin().get("{lee}/victims").json_at("items.0.mail_failure") == "null"
   })
@@ -164,7 +164,7 @@ test "a correction keeps what it leaves out, and a null removes a way to reach t
       (`{"address":null}`, `"Vi" null "555-0100" null`),
       (`{"email":"v@example.org","phone":null}`, `"Vi" "v@example.org" null null`),
     ] {
-      correct(vi, body)
+      correct_details(vi, body)
       expect first_details(lee) == expected
     }
   })
@@ -205,8 +205,8 @@ test "a victim who knows the date isn't mailed again, and hears of the next at t
     vi = add_victim(lee, "vi")
     wait_for_mail(since, "vi", "April 5")
     pass(10)
-    correct(vi, `{"email":"moved@example.org"}`)
-    pass(0)
+    correct_details(vi, `{"email":"moved@example.org"}`)
+    let_jobs_run()
     listed = admin().get("{lee}/victims")
     expect listed.int_at("items.size") == 1 and vi == "{lee}/victims/{listed.int_at("items.0.id")}"
     expect listed.text_at("items.0.email") == "moved@example.org"
@@ -215,7 +215,7 @@ test "a victim who knows the date isn't mailed again, and hears of the next at t
 
     pass(1)
     give_credit(lee, 2)
-    pass(0)
+    let_jobs_run()
     expect mails(since, "moved") is [only] and names_day(only, 33)
     expect mails(since, "vi").size == 1
   })
@@ -227,7 +227,7 @@ test "the log keeps a mail as it was sent, whatever is corrected" {
     vi = add_victim(book_in(admin(), "Lee", days: 35), "vi")
     wait_for_mail(since, "vi", "April 5")
     before = admin().get("/notices").body
-    correct(vi, `{"name":"Vi Roe","email":"moved@example.org"}`)
+    correct_details(vi, `{"name":"Vi Roe","email":"moved@example.org"}`)
     pass(1)
     expect admin().get("/notices").body == before
   })
@@ -240,14 +240,14 @@ test "the due list has the corrected details and the earlier tries, and a first 
     pass(13)
     expect contact(pat, 50, reached: false) == "done"
     pass(1)
-    correct(pat, `{"name":"Pat Roe","phone":"555-0199"}`)
+    correct_details(pat, `{"name":"Pat Roe","phone":"555-0199"}`)
     due = admin().get("/notices/due")
     expect due.text_at("items.0.name") == "Pat Roe" and due.text_at("items.0.phone") == "555-0199"
     expect due.text_at("items.0.text").starts_with("Dear Pat Roe")
     expect due.text_at("items.0.last_tried_on") == "{date_of(13)}"
 
     pass(1)
-    correct(pat, `{"email":"pat@example.org"}`)
+    correct_details(pat, `{"email":"pat@example.org"}`)
     wait_for_mail(since, "pat", "Dear Pat Roe")
     expect due_names() == ""
     pass(35)
@@ -258,10 +258,9 @@ test "the due list has the corrected details and the earlier tries, and a first 
 test "a victim whose email is removed is never mailed, and keeps their last way to be reached" {
   with_server(() => {
     (since, lee) = (checkpoint(), book_in(admin(), "Lee", days: 50))
-    body = `{"name":"Vi","email":"vi@example.org","phone":"555-0100"}`
-    vi = "{lee}/victims/{admin().post("{lee}/victims", body).int_at("id")}"
+    vi = register(lee, `{"name":"Vi","email":"vi@example.org","phone":"555-0100"}`)
     pass(1)
-    correct(vi, `{"email":null}`)
+    correct_details(vi, `{"email":null}`)
     expect admin().patch(vi, `{"phone":null,"name":"Vi Roe"}`).status() == 400
     expect first_details(lee) == `"Vi" null "555-0100" null`
 
@@ -281,12 +280,12 @@ test "a victim who is given an email under a hold is mailed once it's lifted" {
     pass(1)
     hold = put_on_hold(lee)
     pass(13)
-    correct(pat, `{"email":"pat@example.org"}`)
+    correct_details(pat, `{"email":"pat@example.org"}`)
     pass(2)
     expect since.outgoing_calls("MAIL").is_empty() and due_names() == ""
 
     lift(hold)
-    pass(0)
+    let_jobs_run()
     expect mails(since, "pat") is [only] and names_day(only, 50)
   })
 }
@@ -302,13 +301,13 @@ test "only the unit's clerks correct a current victim, to an email that no other
     expect add_staff("bo", "viewer", ["C"]).patch(vi, capitals).status() == 403
     expect add_staff("cy", "clerk", ["D"]).patch(vi, capitals).status() == 404
 
-    _ = ann.post("{vi}/withdraw", "")
+    withdraw(vi, ann)
     gone = ann.patch(vi, `{"name":"V"}`)
     expect gone.status() == 409 and gone.text_at("code") == "already_withdrawn"
-    correct(noor, `{"email":"vi@example.org"}`)
+    correct_details(noor, `{"email":"vi@example.org"}`)
 
     // Another person's victim may have it too.
-    correct(add_victim(book_in(admin(), "Kim"), "wu"), `{"email":"vi@example.org"}`)
+    correct_details(add_victim(book_in(admin(), "Kim"), "wu"), `{"email":"vi@example.org"}`)
   })
 }
 
@@ -329,7 +328,10 @@ test "two clerks who act at once keep each other's corrections, and leave a way 
     lee = book_in(admin(), "Lee")
     vi = add_victim(lee, "vi")
     simulate(only: [], () => {
-      _ = tasks.all(() => correct(vi, `{"name":"Vi"}`), () => correct(vi, `{"phone":"555-0100"}`))
+      _ = tasks.all(
+        () => correct_details(vi, `{"name":"Vi"}`),
+        () => correct_details(vi, `{"phone":"555-0100"}`),
+      )
       expect first_details(lee) == `"Vi" "vi@example.org" "555-0100" null`
 
       removals: [Str] = [`{"email":null}`, `{"phone":null}`]
@@ -406,11 +408,11 @@ test "such an email that's already stored works, until it's changed" {
     pass(1)
     expect since.outgoing_calls("MAIL vi@example").size == 1 and mails(since, "wu").size == 1
 
-    correct(vi, `{"phone":"555-0199"}`)
-    correct(vi, with_email("vi@example"))
+    correct_details(vi, `{"phone":"555-0199"}`)
+    correct_details(vi, with_email("vi@example"))
     expect admin().patch(vi, with_email("VI@example")).status() == 400
     expect admin().patch("/inmates/1/victims/2", with_email("vi@example")).status() == 400
-    correct(vi, `{"email":"vi@example.org"}`)
+    correct_details(vi, `{"email":"vi@example.org"}`)
     expect admin().patch(vi, with_email("vi@example")).status() == 400
   })
 }
