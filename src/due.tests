@@ -1,8 +1,8 @@
-import server/scenarios { checkpoint, kill, set_peer, start }
+import server/scenarios { checkpoint, kill, move_clock, set_peer, start }
 import ./helpers {
   add_phone_victim, add_postal_victim, add_staff, add_victim, admin, book_in, contact, contact_json,
-  date_of, due_names, first_due, give_credit, has_notice_due, is_late, let_jobs_run, lift, mails,
-  names, names_day, pass, put_on_hold, register, save_view, send_out, with_server,
+  date_of, due_names, filtered, first_due, give_credit, has_notice_due, is_late, let_jobs_run, lift,
+  mails, names, names_day, pass, put_on_hold, register, save_view, send_out, with_server,
   with_upgraded_server, withdraw,
 }
 
@@ -107,6 +107,22 @@ test "a victim with only a phone is listed a week before the deadline, until a c
     expect log.json_at("items.0.email") == "null"
     expect log.text_at("items.0.sent_on") == "{date_of(20)}"
     expect log.int_at("items.0.recorded_by") == ann.get("/me").int_at("id")
+  })
+}
+
+test "a viewer can filter and sort by whether a notice is due, from the midnight that it is" {
+  with_server(() => {
+    (lee, _) = (book_in(admin(), "Lee", days: 38), book_in(admin(), "Kim", days: 10))
+    (pat, sam) = (add_phone_victim(lee, "pat"), add_phone_victim(lee, "sam"))
+    bo = add_staff("bo", "viewer", ["C"])
+    move_clock(20h)  // to 23:00
+    expect names(bo, filtered("/releases", "notice_due")) == ""
+    move_clock(1h)
+    expect names(bo, filtered("/releases", "notice_due")) == "Lee"
+    expect names(bo, "/inmates?sort=-notice_due") == "Lee Kim"
+
+    expect contact(pat, 38) == "done" and has_notice_due(lee)
+    expect contact(sam, 38) == "done" and not has_notice_due(lee)
   })
 }
 

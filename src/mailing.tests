@@ -3,10 +3,14 @@ import tasks
 import tzdata
 import server/db { Db }
 import server/scenarios {
-  PeerResponse, kill, listen_at, mail_relay_address, start, becomes_true, checkpoint, consistently,
-  day, move_clock, set_peer, wait, write,
+  PeerResponse, kill, mail_relay_address, start, becomes_true, checkpoint, consistently, day,
+  move_clock, set_peer, wait,
 }
 import server/test_db
+import ./hand_relay {
+  accept_mail, end_mail, last_line, play_relay_until, reject_mail_after_body, say,
+  use_relay_by_hand,
+}
 import ./helpers {
   add_victim, admin, book_in, contact, correct_details, due_names, give_credit, is_late,
   let_jobs_run, lift, log_size, mails, pass, put_on_hold, send_out, wait_for_mail, with_server,
@@ -289,49 +293,6 @@ test "trouble that lasts costs a victim one mail a day, and they're told within 
   })
 }
 
-// Each answer that a relay gives up to the end of a mail, and what the server says next.
-const conversation: [(Str, Str)] = [
-  ("250-relay\r\n250 STARTTLS", "STARTTLS"),
-  ("220 go ahead", "EHLO"),
-  ("250 relay", "MAIL FROM"),
-  ("250 ok", "RCPT TO"),
-  ("250 ok", "DATA"),
-  ("354 go ahead", "\r\n.\r\n"),
-]
-
-// The scenes' own relay can only refuse a mail before its body, so this plays one by hand, until
-// the server has said `last`. It returns all that the server said after its greeting, or none if it
-// doesn't call within 5 seconds.
-fn play_relay_until(last: Str) -> Text? {
-  listen_at("relay", 2525)
-  if write("relay", "220 relay\r\n", 5s)[0].end is :refused { return none }
-  var heard = ""
-  for (answer, next) in conversation {
-    said = write("relay", "{answer}\r\n", 5s)[0].body
-    expect said.contains(next)
-    heard.add(said)
-    if next == last { break }
-  }
-
-  heard
-}
-
-fn end_mail(answer: Str) {
-  expect write("relay", "{answer}\r\n", 5s)[0].body.contains("QUIT")
-}
-
-fn reject_mail_after_body() -> Bool {
-  if play_relay_until("\r\n.\r\n") is none { return false }
-  end_mail("554 5.7.1 message rejected")
-  true
-}
-
-fn use_relay_by_hand() {
-  kill()
-  start(["SMTP=127.0.0.1:2525"])
-  listen_at("relay", 2525)
-}
-
 test "a mail that's rejected after its body is logged once a try, with waits that grow to a day" {
   with_server(() => {
     use_relay_by_hand()
@@ -371,19 +332,11 @@ test "neither a try nor a call changes the waits between failed mails" {
   })
 }
 
-// Returns whom the relay was to send it to, and what it said.
-fn accept_mail() -> Text {
-  heard = play_relay_until("\r\n.\r\n") else panic("no mail was begun")
-  end_mail("250 queued")
-  wait(1s)
-  heard
-}
-
 test "a failure at an email that was changed while the relay was slow doesn't count" {
   (slow_at, answer) = each(
     ("RCPT TO", "550 5.1.1 no such user"),
     ("RCPT TO", "451 4.3.0 try later"),
-    ("\r\n.\r\n", "554 5.7.1 message rejected"),
+    (last_line, "554 5.7.1 message rejected"),
   )
   final = each("works", "noor")
   with_server(() => {
@@ -410,7 +363,7 @@ test "a mail whose email is changed before its last line is dropped, and goes to
     noor = add_victim(book_in(admin(), "Lee", days: 35), "noor")
     expect play_relay_until("DATA") is not none
     correct_details(noor, `{"email":"moved@example.org"}`)
-    expect not write("relay", "354 go ahead\r\n", 5s).any(said => said.body.contains("\r\n.\r\n"))
+    expect not say("354 go ahead").any(said => said.body.contains(last_line))
 
     expect accept_mail().contains("<moved@example.org>")
     log = admin().get("/notices")
@@ -434,7 +387,7 @@ test "a mail that the relay has in full before a correction is a notice once it'
   with_server(() => {
     use_relay_by_hand()
     noor = add_victim(book_in(admin(), "Lee", days: 35), "noor")
-    expect play_relay_until("\r\n.\r\n") is not none
+    expect play_relay_until(last_line) is not none
     correct_details(noor, `{"email":"moved@example.org"}`)
     end_mail("250 queued")
     expect not reject_mail_after_body() and due_names() == ""

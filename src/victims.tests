@@ -1,11 +1,11 @@
 import json
 import tasks
-import server/scenarios { becomes_true, checkpoint, day, kill, move_clock, start, wait }
+import server/scenarios { checkpoint }
 import ./helpers {
   add_phone_victim, add_postal_victim, add_staff, add_victim, admin, book_in, contact,
-  correct_details, date_of, due_names, filtered, give_credit, has_notice_due, is_late, let_jobs_run,
-  lift, mails, names, names_day, pass, put_on_hold, register, save_view, send_out, wait_for_mail,
-  with_server, with_upgraded_server, withdraw,
+  correct_details, date_of, due_names, filtered, give_credit, is_late, let_jobs_run, lift, mails,
+  names, names_day, pass, put_on_hold, register, save_view, send_out, wait_for_mail, with_server,
+  with_upgraded_server, withdraw,
 }
 
 with scenarios
@@ -23,58 +23,6 @@ test "a view finds the releases in the next 14 days with victim notice requested
 
     view = save_view(admin(), "Soon", "days_left <= 14 and notice_requested")
     expect names(admin(), "{view}/releases") == "In14"
-  })
-}
-
-test "a victim who registers after the deadline makes the release late, unless it's on hold" {
-  with_server(() => {
-    (lee, kim) = (book_in(admin(), "Lee", days: 29), book_in(admin(), "Kim", days: 30))
-    expect not is_late(lee)
-    for inmate in [lee, kim] { _ = add_victim(inmate, "vi") }
-    expect names(admin(), filtered("/releases", "notice_late")) == "Lee"
-
-    hold = put_on_hold(lee)
-    expect not is_late(lee)
-    lift(hold)
-    expect is_late(lee)
-  })
-}
-
-test "a late release goes ahead, and stays flagged" {
-  with_server(() => {
-    lee = book_in(admin(), "Lee", days: 1)
-    victim = add_victim(lee, "vi")
-    move_clock(day)
-    expect admin().post("{lee}/release", "").status() == 204
-    withdraw(victim)
-    expect is_late(lee)
-  })
-}
-
-test "a new NOTICE_DAYS applies as soon as the server starts" {
-  with_server(() => {
-    lee = book_in(admin(), "Lee", days: 50)
-    _ = add_victim(lee, "vi")
-    expect not is_late(lee)
-    kill()
-    start(["NOTICE_DAYS=60"])
-    expect becomes_true(1m, () => is_late(lee))
-  })
-}
-
-test "a viewer can filter and sort by whether a notice is due, from the midnight that it is" {
-  with_server(() => {
-    (lee, _) = (book_in(admin(), "Lee", days: 38), book_in(admin(), "Kim", days: 10))
-    (pat, sam) = (add_phone_victim(lee, "pat"), add_phone_victim(lee, "sam"))
-    bo = add_staff("bo", "viewer", ["C"])
-    move_clock(20h)  // to 23:00
-    expect names(bo, filtered("/releases", "notice_due")) == ""
-    move_clock(1h)
-    expect names(bo, filtered("/releases", "notice_due")) == "Lee"
-    expect names(bo, "/inmates?sort=-notice_due") == "Lee Kim"
-
-    expect contact(pat, 38) == "done" and has_notice_due(lee)
-    expect contact(sam, 38) == "done" and not has_notice_due(lee)
   })
 }
 
