@@ -34,6 +34,15 @@ test "a new token ends the last one, and so does revoking it" {
   })
 }
 
+test "making a token twice with one Idempotency-Key gives two, and only the second works" {
+  with_server(() => {
+    _ = add_staff("ann", "clerk", ["C"])
+    keyed = admin().with_header("idempotency-key", "one")
+    tokens = List.filled_by(2, _ => keyed.post("/accounts/2/token", "").text_at("token"))
+    expect tokens.map(token => with_token("ann", token).get("/me").status()) == [401, 200]
+  })
+}
+
 test "an admin can be demoted, apart from the first" {
   with_server(() => {
     ann = add_staff("ann", "admin", [])

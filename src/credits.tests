@@ -29,6 +29,18 @@ test "credits that are entered at the same time all count" {
   })
 }
 
+test "a credit that's repeated with its Idempotency-Key counts once" {
+  with_server(() => {
+    (lee, clerk) = (book_in(admin(), "Lee"), admin().with_header("idempotency-key", "one"))
+    [first, second, other] = [5, 5, 6].map(days => clerk.post("{lee}/credits", undated_json(days)))
+      else panic("three were sent")
+    expect first.status() == 201 and second.status() == 201
+    expect first.int_at("id") == second.int_at("id")
+    expect other.status() == 409 and other.text_at("code") == "key_reused"
+    expect admin().get("{lee}/credits").int_at("items.size") == 1 and days_left(lee) == 95
+  })
+}
+
 test "each morning's recomputation counts the losses that have come into effect" {
   with_server(() => {
     lee = book_in(admin(), "Lee", days: 30)
@@ -177,9 +189,13 @@ test "a held person's date looks ahead too, until a hold that's lifted after it 
   })
 }
 
+fn undated_json(days: Int) -> Text {
+  json.object().put("days", days).put("reason", "work").finish()
+}
+
 // Enters a credit with no `effective_on`.
 fn undated(inmate: Str, days: Int) -> scenarios.Reply {
-  admin().post("{inmate}/credits", json.object().put("days", days).put("reason", "work").finish())
+  admin().post("{inmate}/credits", undated_json(days))
 }
 
 fn needs_date(inmate: Str, days: Int, named_day: Int) -> Bool {
@@ -190,6 +206,16 @@ fn needs_date(inmate: Str, days: Int, named_day: Int) -> Bool {
 }
 
 fn days_left(inmate: Str) -> Int { admin().get(inmate).int_at("days_left") }
+
+test "a loss beyond what was earned uses up later credits" {
+  with_server(() => {
+    lee = book_in(admin(), "Lee")
+    for (days, from_day, left) in [(10, 0, 90), (-30, 1, 100), (20, 30, 100), (1, 30, 99)] {
+      give_credit(lee, days, "{date_of(from_day)}")
+      expect days_left(lee) == left
+    }
+  })
+}
 
 test "a loss that's dated ahead is only undone by a credit with a date" {
   (from_day, left, outcome) = each((77, 15, "not_due"), (70, 0, "done"))

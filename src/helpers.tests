@@ -27,6 +27,18 @@ pub fn with_server(scene: fn()) {
   test_db.run(main.main, database.Migrations.steps, settings: server_settings(), scene)
 }
 
+// Like `with_server`, but the scene has to start it, and this setting is left out.
+pub fn with_stopped_server(unset: Str, scene: fn()) {
+  settings = server_settings().filter(setting => not setting.starts_with("{unset}="))
+  test_db.run(
+    main.main,
+    database.Migrations.steps,
+    autostart: false,
+    settings: settings.map(each => each[..]),
+    scene,
+  )
+}
+
 // Returns the migrations that come before the first one whose SQL has these words.
 fn steps_before(words: Str) -> List<db.Step> {
   steps = database.Migrations.steps

@@ -67,6 +67,17 @@ test "a filter that can't be run is refused" {
   })
 }
 
+test "a search ignores the case of A to Z only, and a misspelled status matches nobody" {
+  with_server(() => {
+    _ = book_in(admin(), "MUÑOZ, JOSÉ")
+    expect names(admin(), filtered("/inmates", `name contains "muÑoz"`)) == "MUÑOZ, JOSÉ"
+    for filter in [`name contains "Muñoz"`, `status = "in custody"`] {
+      reply = admin().get(filtered("/inmates", filter))
+      expect reply.status() == 200 and reply.int_at("items.size") == 0
+    }
+  })
+}
+
 // Each of these tests is given with the people who pass it.
 const tests: [(Str, Str)] = [
   ("true", "FreeC HeldC FreeD HeldD"),
@@ -143,6 +154,20 @@ test "a filter for an agency finds everyone whom it holds, whoever else does" {
     expect names(admin(), "{view}/transfers") == "A" and names(admin(), "{view}/releases") == ""
     expect admin().get("{view}/transfers").text_at("items.0.held_for") == "ICE; Pine County"
     expect names(add_staff("ann", "viewer", ["D"]), "{view}/transfers") == ""
+  })
+}
+
+test "a person whom one agency holds twice is listed once, until both holds are lifted" {
+  with_server(() => {
+    lee = book_in(admin(), "Lee")
+    for hold in [put_on_hold(lee, "ICE"), put_on_hold(lee, "ICE")] {
+      expect admin().get(lee).text_at("held_for") == "ICE" and names(admin(), "/releases") == ""
+      expect names(admin(), filtered("/transfers", `held_for = "ICE"`)) == "Lee"
+      lift(hold)
+    }
+
+    expect admin().get(lee).json_at("held_for") == "null"
+    expect names(admin(), "/releases") == "Lee" and names(admin(), "/transfers") == ""
   })
 }
 

@@ -7,7 +7,7 @@ import server/scenarios {
 import server/test_db
 import ./helpers {
   add_staff, admin, book_in, contact_json, date_of, is_late, let_jobs_run, log_size, mails, names,
-  names_day, pass, register, save_view, with_server, withdraw,
+  names_day, pass, register, save_view, with_server, with_stopped_server, withdraw,
 }
 
 with scenarios
@@ -509,6 +509,21 @@ test "a story in which one wrong date comes true, and another is put right too l
     :misinform(1, 1),
   ])
   expect ending == Ending { status: "released", on_day: 40, release_day: 40, is_late: true }
+}
+
+test "the service doesn't start if a setting is missing or out of range, and says which" {
+  (name, value): (Str, Str?) = each(
+    ("TIME_ZONE", none),
+    ("MAIL_FROM", none),
+    ("ADMIN_TOKEN", "fifteen-bytes.."),
+    ("NOTICE_DAYS", "0"),
+    ("NOTICE_DAYS", "366"),
+  )
+  with_stopped_server(unset: name, () => {
+    since = checkpoint()
+    start(if value is some(text) { ["{name}={text}"] } else { [] })
+    expect since.exit_codes() == [2] and since.was_logged(name)
+  })
 }
 
 // A unit, with its own staff and a record of every kind.

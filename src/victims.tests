@@ -2,7 +2,7 @@ import json
 import tasks
 import server/scenarios { checkpoint }
 import ./helpers {
-  add_phone_victim, add_postal_victim, add_staff, add_victim, admin, book_in, contact,
+  add_phone_victim, add_postal_victim, add_staff, add_victim, admin, book_in, column, contact,
   correct_details, date_of, due_names, filtered, give_credit, is_late, let_jobs_run, lift, mails,
   names, names_day, pass, put_on_hold, register, save_view, send_out, wait_for_mail, with_server,
   with_upgraded_server, withdraw,
@@ -166,6 +166,26 @@ test "a victim who knows the date isn't mailed again, and hears of the next at t
     let_jobs_run()
     expect mails(since, "moved") is [only] and names_day(only, 33)
     expect mails(since, "vi").size == 1
+  })
+}
+
+test "a person's new name tells no victim, but one who is registered again is mailed it" {
+  with_server(() => {
+    (since, lee) = (checkpoint(), book_in(admin(), "Lee", days: 35))
+    vi = add_victim(lee, "vi")
+    wait_for_mail(since, "vi", "Lee")
+    pass(10)
+    expect admin().patch(lee, `{"name":"Lee Roe","booking_number":"X-9"}`).status() == 204
+    let_jobs_run()
+    expect mails(since, "vi").size == 1 and due_names() == "" and not is_late(lee)
+
+    withdraw(vi)
+    expect add_victim(lee, "vi") != vi
+    wait_for_mail(since, "vi", "Lee Roe (booking number X-9)")
+    expect is_late(lee)
+    expect column(admin(), "/notices", "body") is [second, first]
+      and second.contains("Lee Roe (booking number X-9)")
+      and first.contains("Lee (booking number B-Lee)")
   })
 }
 

@@ -73,3 +73,27 @@ test "a view that can't be run, or whose name is taken, isn't saved" {
     expect names(admin(), "/views") == "Soon"
   })
 }
+
+test "each account has room for 500 views" {
+  set_time_limit(120s)
+  with_server(() => {
+    ann = add_staff("ann", "viewer", ["C"])
+    views = List.filled_by(500, number => save_view(ann, "View {number}", ""))
+    refused = ann.post("/views", view_json("Another", ""))
+    expect refused.status() == 409 and refused.text_at("code") == "quota"
+    expect admin().post("/views", view_json("Another", "")).status() == 201
+
+    expect ann.delete(views[0]).status() == 204
+    expect ann.post("/views", view_json("Another", "")).status() == 201
+  })
+}
+
+test "a view can't be given the name of another of its owner's" {
+  with_server(() => {
+    (_, later) =
+      (save_view(admin(), "Soon", "days_left <= 14"), save_view(admin(), "Later", "true"))
+    before = admin().get("/views").body
+    expect admin().put(later, view_json("Soon", "false")).status() == 409
+    expect admin().get("/views").body == before
+  })
+}
