@@ -5,67 +5,14 @@ SMTP=log makes each copy print its mail, so the test can count what was sent.
 """
 import concurrent.futures
 import datetime
-import json
 import os
-import subprocess
 import time
 import urllib.error
-import urllib.parse
-import urllib.request
+
+from service import call, every_item, printed, running, wait_for
 
 INMATES = int(os.environ.get("INMATES", 1500))
-TOKEN = "the-admin-token-for-this-script"
-PORTS = [int(os.environ["PORT"]), int(os.environ["PORT"]) + 1]
 TODAY = datetime.datetime.now(datetime.timezone.utc).date()
-
-
-def call(method, path, body=None, copy=0):
-    request = urllib.request.Request(
-        f"http://127.0.0.1:{PORTS[copy]}{path}",
-        method=method,
-        data=None if body is None else json.dumps(body).encode(),
-        headers={"authorization": f"Bearer {TOKEN}", "content-type": "application/json"},
-    )
-    with urllib.request.urlopen(request, timeout=60) as reply:
-        return json.loads(reply.read() or "null")
-
-
-def every_item(path, **query):
-    items = []
-    while True:
-        page = call("GET", f"{path}?{urllib.parse.urlencode(query)}")
-        items += page["items"]
-        if not page.get("next"):
-            return items
-        query["after"] = page["next"]
-
-
-def wait_until(condition, seconds=180):
-    deadline = time.monotonic() + seconds
-    while not condition():
-        assert time.monotonic() < deadline, "timed out"
-        time.sleep(0.5)
-
-
-def is_up(copy):
-    try:
-        return call("GET", "/me", copy=copy)
-    except OSError:
-        return False
-
-
-def start(copy):
-    settings = {
-        "PORT": str(PORTS[copy]),
-        "ADMIN_TOKEN": TOKEN,
-        "TIME_ZONE": "UTC",
-        "SMTP": "log",
-        "MAIL_FROM": "records@example.gov",
-    }
-    with open(f"server{copy}.log", "w") as log:
-        return subprocess.Popen(
-            [os.environ["PROGRAM"]], env=os.environ | settings, stdout=log, stderr=log
-        )
 
 
 # Every fifth person is held, and every third has a victim. All are close enough to be owed a notice.
@@ -78,11 +25,11 @@ def enter(n):
         "sentence_start": str(TODAY),
         "sentence_days": 35,
     }
-    path = f"/inmates/{call('POST', '/inmates', inmate, copy)['id']}"
+    path = f"/inmates/{call('/inmates', inmate, copy=copy)['id']}"
     if n % 5 == 0:
-        call("POST", f"{path}/holds", {"agency": "Pine County", "reason": "warrant"}, copy)
+        call(f"{path}/holds", {"agency": "Pine County", "reason": "warrant"}, copy=copy)
     if n % 3 == 0:
-        call("POST", f"{path}/victims", {"name": f"V{n}", "email": f"v{n}@example.org"}, copy)
+        call(f"{path}/victims", {"name": f"V{n}", "email": f"v{n}@example.org"}, copy=copy)
 
 
 # A list holds one of the few connections that clerks and the mailer need too. This takes the best
@@ -90,7 +37,7 @@ def enter(n):
 def is_quick(path, **query):
     for _ in range(3):
         began = time.monotonic()
-        call("GET", f"{path}?{urllib.parse.urlencode(query)}")
+        call(path, **query)
         if time.monotonic() - began < 2:
             return True
     return False
@@ -105,7 +52,7 @@ def widest_on(field):
         lambda n: f"{'not ' * (n % 2)}{field} and id={n}",
     ]:
         try:
-            call("GET", f"/inmates?{urllib.parse.urlencode({'filter': term(1)})}")
+            call("/inmates", filter=term(1))
         except urllib.error.HTTPError as refusal:
             assert refusal.code == 400  # The field is of another kind.
             continue
@@ -118,7 +65,7 @@ def widest_on(field):
 def check_every_field_is_quick():
     slow = [
         (path, field)
-        for field in call("GET", "/inmates?limit=1")["items"][0]
+        for field in call("/inmates", limit=1)["items"][0]
         for path in ["/inmates", "/releases", "/transfers"]
         if not is_quick(path, filter=widest_on(field), sort=field)
     ]
@@ -150,7 +97,7 @@ def check():
 
     # This has as many comparisons as a filter may, once the sort key is counted.
     widest = " or ".join(["is_held"] + [f"id != {n}" for n in range(498)])
-    view = call("POST", "/views", {"name": "Widest", "filter": widest})["id"]
+    view = call("/views", {"name": "Widest", "filter": widest})["id"]
     assert numbers(every_item(f"/views/{view}/releases")) == [n for n in range(INMATES) if n % 5]
     assert numbers(every_item(f"/views/{view}/transfers")) == list(range(0, INMATES, 5))
 
@@ -159,21 +106,13 @@ def check():
     check_every_field_is_quick()
 
     owed = [n for n in range(0, INMATES, 3) if n % 5]
-    wait_until(lambda: sum(1 for notice in every_item("/notices") if notice["sent_at"]) >= len(owed))
+    wait_for(lambda: sum(1 for notice in every_item("/notices") if notice["sent_at"]) >= len(owed), seconds=180)
     logged = sorted(notice["email"] for notice in every_item("/notices"))
     assert logged == sorted(f"v{n}@example.org" for n in owed)
     assert every_item("/releases", filter="notice_late") == []
 
-    printed = open("server0.log").read() + open("server1.log").read()
-    assert printed.count("Dear V") == len(owed), printed[-2000:]
+    assert printed().count("Dear V") == len(owed), printed()[-2000:]
 
 
-servers = [start(0), start(1)]
-try:
-    wait_until(lambda: is_up(0) and is_up(1))
+with running(copies=2):
     check()
-finally:
-    for server in servers:
-        server.terminate()
-    for server in servers:
-        server.wait()

@@ -2,33 +2,9 @@
 """Gives the longest sentence as many credits as it may have, through the built server."""
 import datetime
 import json
-import os
-import subprocess
-import time
 import urllib.error
-import urllib.request
 
-TOKEN = "the-admin-token-for-this-script"
-
-
-def call(path, body=None):
-    request = urllib.request.Request(
-        f"http://127.0.0.1:{os.environ['PORT']}{path}",
-        data=None if body is None else json.dumps(body).encode(),
-        headers={"authorization": f"Bearer {TOKEN}", "content-type": "application/json"},
-    )
-    with urllib.request.urlopen(request, timeout=60) as reply:
-        return json.loads(reply.read())
-
-
-def wait_until_up():
-    deadline = time.monotonic() + 120
-    while True:
-        try:
-            return call("/me")
-        except OSError:
-            assert time.monotonic() < deadline, open("server.log").read()[-2000:]
-            time.sleep(0.2)
+from service import call, running
 
 
 def day(count):
@@ -60,12 +36,5 @@ def check():
     assert refusal_of_undated_loss(path) == "quota"
 
 
-settings = {"ADMIN_TOKEN": TOKEN, "TIME_ZONE": "UTC", "SMTP": "log", "MAIL_FROM": "records@example.gov"}
-with open("server.log", "w") as log:
-    server = subprocess.Popen([os.environ["PROGRAM"]], env=os.environ | settings, stdout=log, stderr=log)
-try:
-    wait_until_up()
+with running():
     check()
-finally:
-    server.terminate()
-    server.wait()

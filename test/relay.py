@@ -7,7 +7,6 @@ import base64
 import contextlib
 import datetime
 import itertools
-import json
 import os
 import shutil
 import socketserver
@@ -15,11 +14,9 @@ import ssl
 import subprocess
 import sys
 import threading
-import time
-import urllib.request
 
-TOKEN = "the-admin-token-for-this-script"
-PORT = int(os.environ["PORT"])
+from service import call, printed, running, start, wait_for
+
 USER, PASSWORD = "records", "p@ss:word-of-the-office"
 booking_numbers = itertools.count()
 
@@ -89,49 +86,19 @@ class Relay(socketserver.ThreadingTCPServer):
         threading.Thread(target=self.serve_forever, daemon=True).start()
 
 
-def call(path, body=None):
-    request = urllib.request.Request(
-        f"http://127.0.0.1:{PORT}{path}",
-        data=None if body is None else json.dumps(body).encode(),
-        headers={"authorization": f"Bearer {TOKEN}", "content-type": "application/json"},
-    )
-    with urllib.request.urlopen(request, timeout=60) as reply:
-        return json.loads(reply.read() or "null")
-
-
-def wait_for(find):
-    deadline = time.monotonic() + 120
-    while True:
-        with contextlib.suppress(OSError):
-            if found := find():
-                return found
-        assert time.monotonic() < deadline, open("server.log").read()[-2000:]
-        time.sleep(0.2)
-
-
-def start(relay, login, roots="root.pem"):
-    settings = {
-        "ADMIN_TOKEN": TOKEN,
-        "TIME_ZONE": "UTC",
-        "SMTP": f"localhost:{relay.server_address[1]}",
-        "MAIL_FROM": "records@example.gov",
-    }
+def settings_for(relay, login, roots="root.pem"):
+    settings = {"SMTP": f"localhost:{relay.server_address[1]}"}
     if login:
         settings["SMTP_LOGIN"] = login
     if roots:
         settings["SSL_CERT_FILE"] = os.path.abspath(roots)
-    with open("server.log", "a") as log:
-        return subprocess.Popen(
-            [os.environ["PROGRAM"]], env=os.environ | settings, stdout=log, stderr=log
-        )
+    return settings
 
 
 def try_mail(login, offers_tls=True, roots="root.pem"):
     """Returns how a new victim's mail ended, and the logins and the mails that the relay got."""
     relay = Relay(offers_tls)
-    server = start(relay, login, roots)
-    try:
-        wait_for(lambda: call("/me"))
+    with running(**settings_for(relay, login, roots)):
         inmate = {
             "booking_number": f"B{next(booking_numbers)}",
             "name": "Lee",
@@ -144,20 +111,17 @@ def try_mail(login, offers_tls=True, roots="root.pem"):
         victim_id = call(victims, {"name": "Vi", "email": "vi@example.org"})["id"]
 
         def outcome():
-            is_sent = any(notice["sent_at"] for notice in call(f"/notices?inmate_id={id}")["items"])
+            is_sent = any(notice["sent_at"] for notice in call("/notices", inmate_id=id)["items"])
             return "sent" if is_sent else call(victims)["items"][0]["mail_failure"]
 
         ended = wait_for(outcome)
         call(f"{victims}/{victim_id}/withdraw", {})  # so that no later relay gets a retry
-        return ended, relay.logins, relay.recipients
-    finally:
-        server.terminate()
-        server.wait()
-        relay.shutdown()
+    relay.shutdown()
+    return ended, relay.logins, relay.recipients
 
 
 def check(found, expected):
-    assert found == expected, f"{found} isn't {expected}\n{open('server.log').read()[-2000:]}"
+    assert found == expected, f"{found} isn't {expected}\n{printed()[-2000:]}"
 
 
 if not shutil.which("openssl"):
@@ -177,11 +141,11 @@ check(try_mail(None), ("not_delivered", [], []))
 check(try_mail(right, offers_tls=False), ("not_delivered", [], []))
 check(try_mail(right, roots=None), ("not_delivered", [], []))
 for bad_setting in [f"{USER}:{PASSWORD}@mail.example.org", PASSWORD]:
-    server = start(Relay(offers_tls=True), bad_setting)
+    server = start(**settings_for(Relay(offers_tls=True), bad_setting))
     try:
         check(server.wait(timeout=60), 1)
     finally:
         server.kill()
 
-log = open("server.log").read()
+log = printed()
 assert "535" in log and "word-of-the-office" not in log and "an-old-password" not in log, log

@@ -2,45 +2,15 @@
 """Works through the built server's due list, with the most victims that a person may have, and a long log."""
 import concurrent.futures
 import datetime
-import json
-import os
-import subprocess
-import time
-import urllib.request
 
-TOKEN = "the-admin-token-for-this-script"
+from service import call, every_item, running, wait_for
+
 VICTIMS = 1_000
 LONGEST = "\U00020000" * 200
 
 
-def call(path, body=None, method=None):
-    request = urllib.request.Request(
-        f"http://127.0.0.1:{os.environ['PORT']}{path}",
-        method=method,
-        data=None if body is None else json.dumps(body).encode(),
-        headers={"authorization": f"Bearer {TOKEN}", "content-type": "application/json"},
-    )
-    with urllib.request.urlopen(request, timeout=60) as reply:
-        return json.loads(reply.read() or "null")
-
-
-def wait_until_up():
-    deadline = time.monotonic() + 120
-    while True:
-        try:
-            return call("/me")
-        except OSError:
-            assert time.monotonic() < deadline, open("server.log").read()[-2000:]
-            time.sleep(0.2)
-
-
 def victims_on(path):
-    page = call(f"{path}?limit=200")
-    items = page["items"]
-    while page.get("next"):
-        page = call(f"{path}?limit=200&after={page['next']}")
-        items += page["items"]
-    return [item["victim_id"] for item in items]
+    return [item["victim_id"] for item in every_item(path, limit=200)]
 
 
 def enter(booking_number):
@@ -67,11 +37,8 @@ def check_corrections(path, ids):
 
     with concurrent.futures.ThreadPoolExecutor(2) as pool:
         list(pool.map(correct, ids[::50]))
-    deadline = time.monotonic() + 120
-    while victims_on("/notices/due") != sorted(set(ids) - set(ids[::50])):
-        assert time.monotonic() < deadline, open("server.log").read()[-2000:]
-        time.sleep(0.5)
-    mailed = [notice["email"] for notice in call("/notices?limit=200")["items"] if notice["email"]]
+    wait_for(lambda: victims_on("/notices/due") == sorted(set(ids) - set(ids[::50])))
+    mailed = [notice["email"] for notice in call("/notices", limit=200)["items"] if notice["email"]]
     assert sorted(mailed) == [f"{id:064}@example.org" for id in ids[::50]]
 
 
@@ -114,13 +81,6 @@ def check_long_log():
     assert victims_on("/notices/due") == [victim]
 
 
-settings = {"ADMIN_TOKEN": TOKEN, "TIME_ZONE": "UTC", "SMTP": "log", "MAIL_FROM": "records@example.gov"}
-with open("server.log", "w") as log:
-    server = subprocess.Popen([os.environ["PROGRAM"]], env=os.environ | settings, stdout=log, stderr=log)
-try:
-    wait_until_up()
+with running():
     check_most_victims()
     check_long_log()
-finally:
-    server.terminate()
-    server.wait()
