@@ -8,8 +8,8 @@ import server/verbs { Verbs }
 import ./access { Clerk, Scope }
 import ./api { Paging }
 import ./cases { Inmate, Status }
+import ./holds
 import ./letters
-import ./lists
 import ./mailing { Failure }
 import ./office
 
@@ -85,7 +85,7 @@ fn list_due(clerk: Clerk, edit tx: Tx, paging: Paging) -> Page<DueNotice> {
   }
 
   claim if succeeds {
-    any lists.held_among(_, _, asked) returned held_ids {
+    any holds.held_among(_, _, asked) returned held_ids {
       held_ids.size == 0 and asked == result.items.map(notice => notice.inmate_id)
     }
   }
@@ -95,7 +95,7 @@ fn list_due(clerk: Clerk, edit tx: Tx, paging: Paging) -> Page<DueNotice> {
   items = found.items.map(victim => victim.notice(today))
 
   // The list goes by a stored day, so the holds themselves are read before a clerk tells anyone.
-  held_ids = lists.held_among(edit tx, scope, items.map(notice => notice.inmate_id))
+  held_ids = holds.held_among(edit tx, scope, items.map(notice => notice.inmate_id))
   if not held_ids.is_empty() or not items.all(notice => scope.has(notice.unit)) {
     panic("listed someone who doesn't belong there")
   }

@@ -6,7 +6,7 @@ import time { Date }
 import server/db { Page, Tx }
 import server/http { Created }
 import server/verbs { Verbs }
-import ./access { Clerk, Viewer }
+import ./access { Clerk, Scope, Viewer }
 import ./api { Added, Line, Paging }
 import ./cases
 import ./office
@@ -62,4 +62,13 @@ fn lift_hold(clerk: Clerk, edit tx: Tx, id: Int, hold_id: Int) {
       where id = {hold_id}
       """)
   })
+}
+
+// Returns which of these people have an active hold. This must share no SQL with people.in_scope,
+// whose `is_held` it's there to check.
+pub fn held_among(edit tx: Tx, scope: Scope, ids: [Int]) -> List<Int> {
+  tx.all<Int>("""
+    select inmate_id from {scope.holds()} where inmate_id = any({ids})
+    group by inmate_id having count(lifted_on) < count(*)
+    """)
 }

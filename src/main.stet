@@ -23,6 +23,7 @@ import ./morning
 import ./notices
 import ./office
 import ./people
+import ./search_sql
 import ./victims
 import ./views
 
@@ -59,7 +60,7 @@ claim before access.Scope.victims_of(scope, id) { was_found(scope, id) }
 claim before access.Scope.notices_of(scope, id) { was_found(scope, id) }
 
 // No route has people's rows without the checks that the first two make. The third runs no query.
-claim never uses people.in_scope except [lists.page, inmates.show_inmate, lists.Search.validate]
+claim never uses people.in_scope except [lists.page, inmates.show_inmate, search_sql.validate]
 
 fn add_routes(edit router: http.Router<Text>) {
   accounts.add_routes(edit router)

@@ -8,8 +8,10 @@ import server/http { Created }
 import server/verbs { Verbs }
 import ./access { Viewer }
 import ./api { Added, Line, Paging }
-import ./lists { Listing, Search, SearchText }
+import ./lists { Listing }
 import ./people { Person }
+import ./search_sql
+import ./searches { Search, SearchText }
 
 pub fn add_routes(edit router: http.Router<Text>) {
   router.query("GET /views", list_views)
@@ -53,7 +55,7 @@ data ViewInput is Json {
 }
 
 fn ViewInput.validate(self, viewer: Viewer) {
-  Search { filter: @filter, sort: @sort }.validate(viewer.scope())
+  search_sql.validate(Search { filter: @filter, sort: @sort }, viewer.scope())
 }
 
 fn add_view(viewer: Viewer, edit tx: Tx, new: ViewInput) -> Created<Added> {
