@@ -12,15 +12,16 @@ import ./searches { Search }
 
 data Searched is Row {
   person: Person,
-  passed: json.AsText<Map<Text, Bool>>?,  // It has the field of each test that the person passes.
+  // The fields of the conditions on agencies that they meet.
+  matched: json.AsText<Map<Text, Bool>>?,
   was_due: Bool,  // These two are `notice_due` and `notice_late`, by the calendar of `sorted_on`.
   was_late: Bool,
 }
 
 // Postgres drops each left join that a search makes no use of.
-fn searched(scope: Scope, tests: agencies.Tests, sorted_on: Date) -> sql.Rows<Searched> {
+fn searched(scope: Scope, conditions: agencies.Conditions, sorted_on: Date) -> sql.Rows<Searched> {
   """
-    select person.*, passed, was_due is true as was_due,
+    select person.*, matched, was_due is true as was_due,
       (stored.late_after < {sorted_on}::date) is true as was_late
     from {people.in_scope(scope)} person
       left join {scope.inmates()} stored on stored.id = person.id
@@ -28,13 +29,13 @@ fn searched(scope: Scope, tests: agencies.Tests, sorted_on: Date) -> sql.Rows<Se
         select bool_or(is_due) as was_due from {scope.notice_requests(sorted_on)} request
         where request.inmate_id = person.id) requests on true
       left join lateral (
-        select jsonb_object_agg(field, true) as passed from {tests.passes(scope)} pass
-        where person.is_held and pass.inmate_id = person.id) tests on true
+        select jsonb_object_agg(field, true) as matched from {conditions.matches(scope)} met
+        where person.is_held and met.inmate_id = person.id) conditions on true
     """
 }
 
 // The fields that staff may name.
-fn public_fields() -> List<db_query.FieldOf<Searched>> {
+fn public_fields<T: sql.Named>() -> List<db_query.FieldOf<T>> {
   [
     db_query.column("id", :int),
     db_query.column("booking_number", :text),
@@ -54,6 +55,16 @@ fn public_fields() -> List<db_query.FieldOf<Searched>> {
   ]
 }
 
+// The fields that only a rewritten search names.
+fn private_fields(conditions: agencies.Conditions) -> List<db_query.FieldOf<Searched>> {
+  flags: List<db_query.FieldOf<Searched>> = [
+    db_query.column("was_due", :bool),
+    db_query.column("was_late", :bool),
+  ]
+  flags
+    + conditions.fields().map(name => db_query.json_member<Searched>(name, :bool, "matched", name))
+}
+
 // A cursor holds its last row's sort keys, so none of those may change at midnight.
 fn steady(key: Sort) -> Sort {
   match key.path {
@@ -64,24 +75,23 @@ fn steady(key: Sort) -> Sort {
   }
 }
 
-pub fn query(search: Search, scope: Scope, rule: Filter, sorted_on: Date) -> Query {
-  sort = search.parsed_sort()
-  written = search.parsed_filter()
-  var tests = agencies.Tests(), fields = public_fields()
-
-  // The search is checked as it was written, so it can't name a field that's added below.
-  _ = db_query.build("people", written, sort, _ => {
-    db_query.table(searched(scope, tests, sorted_on), fields, rule)
+// Checks a search as it was written, against a person as staff are shown them. So it can't name a
+// private field, and a 400 is about what they typed. db_query only checks a search by building it.
+fn check_as_written(filter: Filter, sort: [Sort], scope: Scope) {
+  _ = db_query.build("people", filter, sort, _ => {
+    db_query.table(people.in_scope(scope), public_fields<Person>(), filters.everything())
   })
+}
 
-  filter = tests.extract_from(written)
-  fields += [db_query.column("was_due", :bool), db_query.column("was_late", :bool)]
-  for name in tests.fields() {
-    fields.push(db_query.json_member(name, :bool, "passed", name))
-  }
+// The query selects the people who meet both `rule` and the search's filter.
+pub fn query(search: Search, scope: Scope, rule: Filter, sorted_on: Date) -> Query {
+  (sort, written) = (search.parsed_sort(), search.parsed_filter())
+  check_as_written(written, sort, scope)
 
+  (filter, conditions) = agencies.extract(written)
+  fields = public_fields<Searched>() + private_fields(conditions)
   db_query.build("people", filter, sort.map(steady), _ => {
-    db_query.table(searched(scope, tests, sorted_on), fields, rule)
+    db_query.table(searched(scope, conditions, sorted_on), fields, rule)
   })
 }
 
