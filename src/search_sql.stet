@@ -22,11 +22,11 @@ data Searched is Row {
 fn searched(scope: Scope, conditions: agencies.Conditions, sorted_on: Date) -> sql.Rows<Searched> {
   """
     select person.*, matched, was_due is true as was_due,
-      (stored.late_after < {sorted_on}::date) is true as was_late
+      {people.notice_late(sorted_on)} as was_late
     from {people.in_scope(scope)} person
       left join {scope.inmates()} stored on stored.id = person.id
       left join lateral (
-        select bool_or(is_due) as was_due from {scope.notice_requests(sorted_on)} request
+        select {people.notice_due()} as was_due from {scope.notice_requests(sorted_on)} request
         where request.inmate_id = person.id) requests on true
       left join lateral (
         select jsonb_object_agg(field, true) as matched from {conditions.matches(scope)} met
