@@ -9,7 +9,7 @@ import server/http { Created }
 import server/verbs { Verbs }
 import ./access { Clerk, Viewer }
 import ./api { Added, Line, Paging }
-import ./cases
+import ./case_store
 import ./office
 import ./sentences { Credit, CreditDays, RecordDate }
 
@@ -25,7 +25,7 @@ data NewCredit is Json { days: CreditDays, reason: Line, effective_on: RecordDat
 fn add_credit(clerk: Clerk, edit tx: Tx, id: Int, new: NewCredit) -> Created<Added> {
   today = office.today()
   effective_on: Date = new.effective_on else today
-  cases.change(edit tx, clerk.scope(), id, same => {
+  case_store.change(edit tx, clerk.scope(), id, same => {
     credits = clerk.scope().credits_of(id)
     api.require_room(same.one<Int>("select count(*) from {credits}"), max_per_inmate)
     if new.effective_on is none {
@@ -59,6 +59,6 @@ data ListedCredit is Json, Row {
 }
 
 fn list_credits(viewer: Viewer, edit tx: Tx, id: Int, paging: Paging) -> Page<ListedCredit> {
-  cases.require_visible(edit tx, viewer.scope(), id)
+  case_store.require_visible(edit tx, viewer.scope(), id)
   tx.page<ListedCredit>(viewer.scope().credits_of(id), "id", paging.page())
 }

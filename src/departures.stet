@@ -4,7 +4,7 @@ import server/db { Tx }
 import server/http
 import server/verbs { Verbs }
 import ./access { Clerk }
-import ./cases
+import ./case_store
 import ./custody { Departure, Refusal }
 
 pub fn add_routes(edit router: http.Router<Text>) {
@@ -18,9 +18,9 @@ fn transfer(clerk: Clerk, edit tx: Tx, id: Int) { depart(clerk, edit tx, id, :tr
 
 fn depart(clerk: Clerk, edit tx: Tx, id: Int, how: Departure) {
   scope = clerk.scope()
-  cases.change(edit tx, scope, id, same => {
+  case_store.change(edit tx, scope, id, same => {
     // A loss of credit may have come into effect since the last recomputation.
-    case = cases.recompute(edit same, scope, id)
+    case = case_store.recompute(edit same, scope, id)
     if case.custody.refusal(how, case.today) is some(refusal) { fail error_for(refusal) }
     same.must_change("""
       update {scope.inmates()}

@@ -8,7 +8,7 @@ import server/http { Created }
 import server/verbs { Verbs }
 import ./access { Clerk, Scope, Viewer }
 import ./api { Added, Line, Paging }
-import ./cases
+import ./case_store
 import ./office
 
 pub fn add_routes(edit router: http.Router<Text>) {
@@ -22,7 +22,7 @@ const max_per_inmate = 1_000
 data NewHold is Json { agency: Line, reason: Line }
 
 fn place_hold(clerk: Clerk, edit tx: Tx, id: Int, new: NewHold) -> Created<Added> {
-  cases.change(edit tx, clerk.scope(), id, same => {
+  case_store.change(edit tx, clerk.scope(), id, same => {
     holds = clerk.scope().holds_of(id)
     api.require_room(same.one<Int>("select count(*) from {holds}"), max_per_inmate)
     api.created(same.execute_one<Added>("""
@@ -45,12 +45,12 @@ data ListedHold is Row {
 ListedHold is Json { writes_null = true }
 
 fn list_holds(viewer: Viewer, edit tx: Tx, id: Int, paging: Paging) -> Page<ListedHold> {
-  cases.require_visible(edit tx, viewer.scope(), id)
+  case_store.require_visible(edit tx, viewer.scope(), id)
   tx.page<ListedHold>(viewer.scope().holds_of(id), "id", paging.page())
 }
 
 fn lift_hold(clerk: Clerk, edit tx: Tx, id: Int, hold_id: Int) {
-  cases.change(edit tx, clerk.scope(), id, same => {
+  case_store.change(edit tx, clerk.scope(), id, same => {
     holds = clerk.scope().holds_of(id)
     hold = error.found(same.find<ListedHold>(holds, hold_id))
     if hold.lifted_on is not none {

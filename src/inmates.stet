@@ -8,7 +8,7 @@ import server/row
 import server/verbs { Verbs }
 import ./access { Clerk, Viewer }
 import ./api { Added, Line, Unit }
-import ./cases
+import ./case_store
 import ./people { Person }
 import ./sentences { RecordDate, SentenceDays }
 
@@ -34,7 +34,7 @@ fn explained(take failure: error.Error) -> error.Error {
 }
 
 fn add_inmate(clerk: Clerk, edit tx: Tx, new: Details) -> Created<Added> {
-  claim if succeeds { cases.recompute returned _ }
+  claim if succeeds { case_store.recompute returned _ }
 
   scope = clerk.scope()
 
@@ -50,7 +50,7 @@ fn add_inmate(clerk: Clerk, edit tx: Tx, new: Details) -> Created<Added> {
   }
 
   added = row.required(inserted)
-  _ = cases.recompute(edit tx, scope, added.id)
+  _ = case_store.recompute(edit tx, scope, added.id)
   Created(added)
 }
 
@@ -66,7 +66,7 @@ data Editable is Row { id: Int, details: Details }
 
 fn edit_inmate(clerk: Clerk, edit tx: Tx, id: Int, patch: http.Patch<Details>) {
   scope = clerk.scope()
-  cases.change(edit tx, scope, id, same => {
+  case_store.change(edit tx, scope, id, same => {
     before = error.found(same.find<Editable>(scope.inmates(), id))
     after = Editable { id, details: patch.applied_to(before.details) }
 

@@ -13,7 +13,7 @@ import server/jobs_sql
 import server/mail
 import server/row
 import ./access
-import ./cases
+import ./case_store
 import ./letters { Letter }
 import ./office
 
@@ -79,7 +79,7 @@ pub fn Mailer.run(self) {
 
 fn next_letter(edit tx: Tx, due: DueInmate, was_cut_short: Bool) -> Letter? {
   if was_cut_short { end_turn(edit tx, due.id) }
-  case = cases.recompute(edit tx, access.scope_for_jobs(), due.id)
+  case = case_store.recompute(edit tx, access.scope_for_jobs(), due.id)
   letters.next_due(case, office.current().local, Clock.now())
 }
 
@@ -87,8 +87,8 @@ fn next_letter(edit tx: Tx, due: DueInmate, was_cut_short: Bool) -> Letter? {
 // rest for ever. This keeps them due, but behind everyone else who is.
 fn end_turn(edit tx: Tx, id: Int) {
   scope = access.scope_for_jobs()
-  cases.amend(edit tx, scope, id, (same, inmate) => {
-    (case, now) = (cases.current(edit same, scope, inmate), Clock.now())
+  case_store.amend(edit tx, scope, id, (same, inmate) => {
+    (case, now) = (case_store.current(edit same, scope, inmate), Clock.now())
     if letters.next_due(case, office.current().local, now) is some(letter) {
       same.must_change("""
         update {scope.victims_of(id)} set retry_at = {now} where id = {letter.victim_id}
@@ -132,8 +132,8 @@ fn failed(letter: Letter, failure: Failure, cause: error.Error) -> Outcome {
 // corrected details. It returns the logged notice's id.
 fn log_if_still_owed(edit tx: Tx, letter: Letter) -> Int? {
   scope = access.scope_for_jobs()
-  cases.amend(edit tx, scope, letter.inmate_id, (same, inmate) => {
-    case = cases.current(edit same, scope, inmate)
+  case_store.amend(edit tx, scope, letter.inmate_id, (same, inmate) => {
+    case = case_store.current(edit same, scope, inmate)
     victim = try case.victims.first_where(each => each.id == letter.victim_id)
     if (try letters.owed_to(case, victim)) != letter { return none }
     put_off_next_repeat(edit same, scope, letter)
@@ -167,7 +167,7 @@ fn put_off_next_repeat(edit tx: Tx, scope: access.Scope, letter: Letter) {
 fn save_attempt(edit tx: Tx, found: DueInmate?, attempt: Attempt) {
   id = (found else panic("inmates are never deleted")).id
   scope = access.scope_for_jobs()
-  cases.amend(edit tx, scope, id, (same, _) => {
+  case_store.amend(edit tx, scope, id, (same, _) => {
     match attempt.outcome {
       :sent(notice_id, at) => {
         same.must_change("""

@@ -457,7 +457,7 @@ test "a letter is dropped if its case changes before the relay takes it" {
     with db.Pool = db.new_pool(),
         Db = test_db.of_scene(),
         settings.Given = settings.give(in_chicago()) {
-      case = db.transaction(tx => cases.recompute(edit tx, access.scope_for_jobs(), 1))
+      case = db.transaction(tx => case_store.recompute(edit tx, access.scope_for_jobs(), 1))
       letter = letters.owed_to(case, case.victims[0]) else panic("a letter is owed")
       match change {
         "hold" => _ = put_on_hold(lee)

@@ -10,7 +10,7 @@ import server/db { Db, Tx }
 import server/http
 import ./access
 import ./accounts
-import ./cases
+import ./case_store
 import ./credits
 import ./database
 import ./departures
@@ -30,8 +30,8 @@ import ./views
 // No route or job changes a case without recomputing its release date, its flag and who is owed
 // what. The first three of these recompute it. The fourth only schedules that, and the rest write
 // other tables.
-claim before Db.write() inside cases.amend,
-  cases.recompute,
+claim before Db.write() inside case_store.amend,
+  case_store.recompute,
   inmates.add_inmate,
   morning.apply_notice_days,
   accounts.add_account,
@@ -43,7 +43,7 @@ claim before Db.write() inside cases.amend,
   views.delete_view { true }
 
 // A viewer never changes a case, or reads its victims or its notices.
-claim before cases.lock(_, scope, _) { scope.role != :viewer }
+claim before case_store.lock(_, scope, _) { scope.role != :viewer }
 claim before access.Scope.victims_of(scope, _) { scope.role != :viewer }
 claim before access.Scope.victims_owed_on(scope, _) { scope.role != :viewer }
 claim before access.Scope.notices(scope) { scope.role != :viewer }
@@ -51,7 +51,7 @@ claim before access.Scope.notices(scope) { scope.role != :viewer }
 // One person's credits, holds, victims and notices are only reached once that person has been found
 // in the same scope.
 spec fn was_found(scope: access.Scope, id: Int) -> Bool {
-  cases.visible(scope: scope, id: id) returned _
+  case_store.visible(scope: scope, id: id) returned _
 }
 
 claim before access.Scope.credits_of(scope, id) { was_found(scope, id) }

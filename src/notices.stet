@@ -9,7 +9,7 @@ import server/http
 import server/verbs { Verbs }
 import ./access { Clerk }
 import ./api { Line, Paging }
-import ./cases
+import ./case_store
 import ./office
 
 pub fn add_routes(edit router: http.Router<Text>) {
@@ -64,11 +64,11 @@ data Contact is Json {
 // This works on a closed case too, since a notice is still owed after a release.
 fn record_contact(clerk: Clerk, edit tx: Tx, id: Int, victim_id: Int, contact: Contact) {
   scope = clerk.scope()
-  cases.amend(edit tx, scope, id, (same, inmate) => {
+  case_store.amend(edit tx, scope, id, (same, inmate) => {
     has_withdrawn = error.found(same.one<Bool>("""
       select withdrawn_on is not null from {scope.victims_of(id)} where id = {victim_id}
       """))
-    release = cases.current(edit same, scope, inmate).release()
+    release = case_store.current(edit same, scope, inmate).release()
       else fail error.conflict("Another agency has a hold on this person.", code: "held")
     if has_withdrawn {
       fail error.conflict("That victim has withdrawn.", code: "already_withdrawn")

@@ -9,7 +9,7 @@ import server/http { Created }
 import server/verbs { Verbs }
 import ./access { Clerk, Scope }
 import ./api { Added, Line, Paging }
-import ./cases
+import ./case_store
 import ./mailing { Failure }
 import ./office
 
@@ -51,7 +51,7 @@ fn require_unregistered(edit tx: Tx, scope: Scope, id: Int, email: Email?, own_i
 
 fn register_victim(clerk: Clerk, edit tx: Tx, id: Int, new: Details) -> Created<Added> {
   require_dotted_domain(new.email)
-  cases.change(edit tx, clerk.scope(), id, same => {
+  case_store.change(edit tx, clerk.scope(), id, same => {
     victims = clerk.scope().victims_of(id)
     api.require_room(same.one<Int>("select count(*) from {victims}"), max_per_inmate)
     require_unregistered(edit same, clerk.scope(), id, new.email)
@@ -80,7 +80,7 @@ data ListedVictim is Row {
 ListedVictim is Json { writes_null = true }
 
 fn list_victims(clerk: Clerk, edit tx: Tx, id: Int, paging: Paging) -> Page<ListedVictim> {
-  cases.require_visible(edit tx, clerk.scope(), id)
+  case_store.require_visible(edit tx, clerk.scope(), id)
   tx.page<ListedVictim>(clerk.scope().victims_of(id), "id", paging.page())
 }
 
@@ -97,10 +97,10 @@ data Editable is Row { id: Int, details: Details }
 fn correct_victim(clerk: Clerk, edit tx: Tx, id: Int, victim_id: Int, patch: http.Patch<Details>) {
   // The day that a victim was told comes from the log, which a correction only reaches to recompute
   // the case.
-  claim never uses Scope.notices except [cases.recompute]
+  claim never uses Scope.notices except [case_store.recompute]
 
   scope = clerk.scope()
-  cases.amend(edit tx, scope, id, (same, _) => {
+  case_store.amend(edit tx, scope, id, (same, _) => {
     require_current(edit same, scope, id, victim_id)
     before = error.found(same.find<Editable>(scope.victims_of(id), victim_id))
     after = Editable { id: victim_id, details: patch.applied_to(before.details) }
@@ -121,7 +121,7 @@ fn correct_victim(clerk: Clerk, edit tx: Tx, id: Int, victim_id: Int, patch: htt
 // This works on a closed case too, where it stops a notice that's still owed.
 fn withdraw_victim(clerk: Clerk, edit tx: Tx, id: Int, victim_id: Int) {
   scope = clerk.scope()
-  cases.amend(edit tx, scope, id, (same, _) => {
+  case_store.amend(edit tx, scope, id, (same, _) => {
     require_current(edit same, scope, id, victim_id)
     same.must_change("""
       update {scope.victims_of(id)}
