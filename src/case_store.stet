@@ -101,12 +101,11 @@ fn VictimRow.victim(self) -> Victim {
       sent_on: @days_sent[at],
     }),
     retry_at: @retry_at,
-    saved_owed_from: @owed_from,
   }
 }
 
-fn read_victims(edit tx: Tx, scope: Scope, id: Int) -> List<Victim> {
-  rows = tx.all<VictimRow>("""
+fn read_victims(edit tx: Tx, scope: Scope, id: Int) -> List<VictimRow> {
+  tx.all<VictimRow>("""
     select victim.id, name, email, email_version, retry_at, owed_from, release_dates, days_sent
     from {scope.victims_of(id)} victim, lateral (
       select coalesce(array_agg(release_date order by id), array[]::date[]) as release_dates,
@@ -115,7 +114,16 @@ fn read_victims(edit tx: Tx, scope: Scope, id: Int) -> List<Victim> {
       where notice.victim_id = victim.id and notice.tried_on is null) notices
     where victim.withdrawn_on is null order by victim.id
     """)
-  rows.map(row => row.victim())
+}
+
+fn read_case(edit tx: Tx, scope: Scope, inmate: Inmate, victims: [VictimRow]) -> Case {
+  Case {
+    inmate,
+    custody: read_custody(edit tx, scope, inmate),
+    victims: victims.map(row => row.victim()),
+    notice_days: office.notice_days(),
+    today: office.today(),
+  }.up_to_date()
 }
 
 // Reads the case of an inmate whose row is locked, with the release date that it has today.
@@ -126,39 +134,17 @@ pub fn current(edit tx: Tx, scope: Scope, inmate: Inmate) -> Case {
 
   claim if succeeds and inmate.status != :in_custody { result.inmate == inmate }
 
-  var case = Case {
-    inmate,
-    custody: read_custody(edit tx, scope, inmate),
-    victims: read_victims(edit tx, scope, inmate.id),
-    notice_days: office.notice_days(),
-    today: office.today(),
-  }
-
-  if inmate.status == :in_custody {
-    case.inmate.release_date = case.custody.release_date(case.today)
-  }
-
-  case
-}
-
-// A notice that's owed at once keeps the day on which it fell due, since a list that was begun
-// yesterday is still sorted by who was due then.
-fn keeps_saved_day(victim: Victim, owed_from: Date?) -> Bool {
-  if victim.saved_owed_from is some(saved)
-      and owed_from is some(day)
-      and not victim.notices.is_empty() {
-    return saved <= day
-  }
-
-  victim.saved_owed_from == owed_from
+  victims = read_victims(edit tx, scope, inmate.id)
+  read_case(edit tx, scope, inmate, victims)
 }
 
 // A case's victims have at most three new days between them, so this sends a statement for each.
-fn save_owed_from(edit tx: Tx, scope: Scope, case: Case) {
+// `rows` are the ones that the case's victims were read from, in the same order.
+fn save_owed_from(edit tx: Tx, scope: Scope, case: Case, rows: [VictimRow]) {
   var ids_by_day = Map<Date?, List<Int>>()
-  for victim in case.victims {
-    day = case.owed_from(victim)
-    if not keeps_saved_day(victim, day) { ids_by_day.get_or_insert(day, []).push(victim.id) }
+  for at, victim in case.victims {
+    day = case.owed_from(victim, previous: rows[at].owed_from)
+    if day != rows[at].owed_from { ids_by_day.get_or_insert(day, []).push(victim.id) }
   }
 
   for day, ids in ids_by_day {
@@ -171,10 +157,11 @@ fn save_owed_from(edit tx: Tx, scope: Scope, case: Case) {
 // Saves what follows from the case's facts today. A closed case keeps its date and its flag.
 pub fn recompute(edit tx: Tx, scope: Scope, id: Int) -> Case {
   inmate = lock(edit tx, scope, id)
-  case = current(edit tx, scope, inmate)
+  victims = read_victims(edit tx, scope, id)
+  case = read_case(edit tx, scope, inmate, victims)
 
   // A victim who wasn't reached before a release is still told of it.
-  save_owed_from(edit tx, scope, case)
+  save_owed_from(edit tx, scope, case, victims)
   mail_due_at = case.next_mail(office.current().local).map(((_, at)) => at)
   if inmate.status == :in_custody {
     tx.must_change("""

@@ -34,7 +34,6 @@ pub data Victim {
   email_version: Int = 0,  // Each change to the email adds one.
   notices: List<Notice>,
   retry_at: Moment? = none,
-  saved_owed_from: Date? = none,
 }
 
 // A case as it stands `today`.
@@ -44,6 +43,22 @@ pub data Case {
   victims: List<Victim>,
   notice_days: NoticeDays,
   today: Date,
+}
+
+// Gives someone in custody the release date that they have today. A closed case keeps its own.
+pub fn Case.up_to_date(take self) -> Case {
+  claim if @inmate.status == :in_custody {
+    result.inmate.release_date == result.custody.release_date(result.today)
+  }
+
+  claim if @inmate.status != :in_custody { result.inmate == @inmate }
+
+  var case = self
+  if case.inmate.status == :in_custody {
+    case.inmate.release_date = case.custody.release_date(case.today)
+  }
+
+  case
 }
 
 // The release that victims are told of. Every notice and every late flag starts from this.
@@ -57,10 +72,10 @@ pub fn Case.release(self) -> Release? {
   Release { date: @inmate.release_date, notice_days: @notice_days }
 }
 
-// Returns the day from which the victim is owed a notice, or none if there's nothing to tell them.
-pub fn Case.owed_from(self, victim: Victim) -> Date? {
+// Returns the day on which the victim is to be told, or none if there's nothing to tell them.
+pub fn Case.notice_day(self, victim: Victim) -> Date? {
   claim if @release() is some(release) {
-    result == release.owed_from(victim.notices, @today)
+    result == release.notice_day(victim.notices, @today)
   } else {
     result is none
   }
@@ -70,14 +85,33 @@ pub fn Case.owed_from(self, victim: Victim) -> Date? {
     every hold in @custody.holds { hold.lifted_on is not none }
   }
 
-  (try @release()).owed_from(victim.notices, @today)
+  (try @release()).notice_day(victim.notices, @today)
 }
 
-// Returns the day from which the victim is owed a mail.
-pub fn Case.mail_day(self, victim: Victim) -> Date? {
-  claim if victim.email is none { result is none } else { result == @owed_from(victim) }
+// Returns the victim's `owed_from`, which is saved, and from which the due list has them. It's
+// their notice day, except that a notice that's owed at once keeps the day on which it first fell
+// due. That's because a list that was begun yesterday is still sorted by who was due then.
+pub fn Case.owed_from(self, victim: Victim, previous: Date?) -> Date? {
+  claim (result is none) == (@notice_day(victim) is none)
+  claim if victim.notices.size == 0 or previous is none { result == @notice_day(victim) }
+  claim if victim.notices.size > 0 and previous is some(kept) and @notice_day(victim) is some(day) {
+    result is some(from) and from.day_number() == min(kept.day_number(), day.day_number())
+  }
 
-  if victim.email is none { none } else { @owed_from(victim) }
+  // Whatever was saved before, the due list and the mailer agree on who is to be told by today.
+  claim if result is some(from) and @notice_day(victim) is some(day) {
+    (from.day_number() <= @today.day_number()) == (day.day_number() <= @today.day_number())
+  }
+
+  day = try @notice_day(victim)
+  if not victim.notices.is_empty() and previous is some(kept) and kept <= day { kept } else { day }
+}
+
+// Returns the day on which the victim is to be mailed.
+pub fn Case.mail_day(self, victim: Victim) -> Date? {
+  claim if victim.email is none { result is none } else { result == @notice_day(victim) }
+
+  if victim.email is none { none } else { @notice_day(victim) }
 }
 
 // Returns when the victim may next be mailed, where `local` is the office's zone.

@@ -110,8 +110,9 @@ pub proof fn no_contact_clears_flag(
   }
 }
 
-// Returns the day from which a victim is owed a notice, or none if they know the date.
-pub fn Release.owed_from(self, notices: [Notice], today: Date) -> Date? {
+// Returns the day on which a victim is to be told, or none if they know the date. It may have gone
+// by. For one who has had a notice, it's today at the latest.
+pub fn Release.notice_day(self, notices: [Notice], today: Date) -> Date? {
   claim (result is none) == knows_date(notices, self)
 
   // A notice is never put off until it's too late, and nobody is left with a wrong date for a day.

@@ -30,8 +30,8 @@ test "a victim was told on the earliest day since they last heard of another dat
 
 test "a first notice waits for its day, and a correction doesn't" {
   today = in_march(2)
-  expect on_the_30th().owed_from([], today) == in_march(13)
-  expect on_the_30th().owed_from([told(25, 1)], today) == today
-  expect on_the_30th().owed_from([told(30, none)], today) == today
-  expect on_the_30th().owed_from([told(30, 1)], today) is none
+  expect on_the_30th().notice_day([], today) == in_march(13)
+  expect on_the_30th().notice_day([told(25, 1)], today) == today
+  expect on_the_30th().notice_day([told(30, none)], today) == today
+  expect on_the_30th().notice_day([told(30, 1)], today) is none
 }
