@@ -1,5 +1,4 @@
 // Admins add staff accounts, say which units each may see, and hand out their tokens.
-import error
 import json { Json }
 import server/auth
 import server/db { Page, Tx }
@@ -7,6 +6,7 @@ import server/http { Created }
 import server/verbs { Verbs }
 import ./access { Account, Admin, Role, Viewer }
 import ./api { Added, Line, Paging, Unit }
+import ./refusals
 
 pub fn add_routes(edit router: http.Router<Text>) {
   router.query("GET /me", show_own_account)
@@ -38,9 +38,7 @@ fn add_account(admin: Admin, edit tx: Tx, new: AccountInput) -> Created<Added> {
 
 // The first admin can't be changed, so that the office is never locked out.
 fn refuse_first_admin(id: Int) {
-  if id == access.first_admin_id {
-    fail error.conflict("The first admin is set by ADMIN_TOKEN.", code: "first_admin")
-  }
+  if id == access.first_admin_id { fail refusals.first_admin() }
 }
 
 fn replace_account(admin: Admin, edit tx: Tx, id: Int, new: AccountInput) {

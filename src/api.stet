@@ -1,10 +1,10 @@
 // Inputs and replies that several routes share.
-import error
 import json { Json }
 import sql { Row }
 import server/http { Created }
 import server/owned
 import server/row
+import ./refusals
 
 fn is_one_line(text: Str) -> Bool {
   not text.is_blank() and not text.char_list().any(char => char.is_unsafe_to_print())
@@ -29,7 +29,5 @@ pub fn created(take inserted: Added?) -> Created<Added> { Created(row.required(i
 
 // Refuses another row once `count`, which is the result of a `select count(*)`, has reached `most`.
 pub fn require_room(count: Int?, most: Int) {
-  if row.required(count) >= most {
-    fail error.conflict("There's no room for more.", code: "quota")
-  }
+  if row.required(count) >= most { fail refusals.quota() }
 }

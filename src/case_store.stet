@@ -8,6 +8,7 @@ import ./access { Scope }
 import ./cases { Case, Inmate, Victim }
 import ./custody { Custody, Hold }
 import ./office
+import ./refusals
 import ./sentences { Credit, Sentence }
 import ./timing { Notice }
 
@@ -63,9 +64,7 @@ pub inline fn change<R: Owned>(
   write: fn(edit Tx) -> R fails error.Error,
 ) -> R {
   amend(edit tx, scope, id, (same, inmate) => {
-    if inmate.status != :in_custody {
-      fail error.conflict("This person has left.", code: "already_left")
-    }
+    if inmate.status != :in_custody { fail refusals.already_left() }
 
     write(edit same)
   })

@@ -1,6 +1,5 @@
 // Sentence credits. They're only ever added, so a mistake is undone by an opposite credit that
 // takes effect on the same day.
-import error
 import json { Json }
 import sql { Row }
 import time { Date }
@@ -11,6 +10,7 @@ import ./access { Clerk, Viewer }
 import ./api { Added, Line, Paging }
 import ./case_store
 import ./office
+import ./refusals
 import ./sentences { Credit, CreditDays, RecordDate }
 
 pub fn add_routes(edit router: http.Router<Text>) {
@@ -31,10 +31,7 @@ fn add_credit(clerk: Clerk, edit tx: Tx, id: Int, new: NewCredit) -> Created<Add
     if new.effective_on is none {
       entered = same.all<Credit>("select days, effective_on from {credits}")
       if sentences.next_opposite(entered, new.days, today) is some(day) {
-        fail error.conflict(
-          "An opposite credit takes effect on {in_digits(day)}, so this one needs an effective_on.",
-          code: "date_needed",
-        )
+        fail refusals.date_needed(day)
       }
     }
 
@@ -43,11 +40,6 @@ fn add_credit(clerk: Clerk, edit tx: Tx, id: Int, new: NewCredit) -> Created<Add
       values ({new.days}, {new.reason}, {effective_on}, {clerk.account.id}) returning id
       """))
   })
-}
-
-// Writes YYYY-MM-DD. An error's message can have numbers in it, but not a Date or any other text.
-fn in_digits(date: Date) -> error.Sentence {
-  "{date.year}-{date.month / 10}{date.month % 10}-{date.day / 10}{date.day % 10}"
 }
 
 data ListedCredit is Json, Row {

@@ -6,6 +6,7 @@ import server/verbs { Verbs }
 import ./access { Clerk }
 import ./case_store
 import ./custody { Departure, Refusal }
+import ./refusals
 
 pub fn add_routes(edit router: http.Router<Text>) {
   router.change("POST /inmates/:id/release", release)
@@ -32,8 +33,8 @@ fn depart(clerk: Clerk, edit tx: Tx, id: Int, how: Departure) {
 
 fn error_for(refusal: Refusal) -> error.Error {
   match refusal {
-    :held => error.conflict("Another agency has a hold on this person.", code: "held")
-    :not_held => error.conflict("No agency has a hold on this person.", code: "not_held")
-    :not_due => error.conflict("The release date hasn't come.", code: "not_due")
+    :held => refusals.held()
+    :not_held => refusals.not_held()
+    :not_due => refusals.not_due()
   }
 }

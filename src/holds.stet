@@ -10,6 +10,7 @@ import ./access { Clerk, Scope, Viewer }
 import ./api { Added, Line, Paging }
 import ./case_store
 import ./office
+import ./refusals
 
 pub fn add_routes(edit router: http.Router<Text>) {
   router.change("POST /inmates/:id/holds", place_hold)
@@ -53,9 +54,7 @@ fn lift_hold(clerk: Clerk, edit tx: Tx, id: Int, hold_id: Int) {
   case_store.change(edit tx, clerk.scope(), id, same => {
     holds = clerk.scope().holds_of(id)
     hold = error.found(same.find<ListedHold>(holds, hold_id))
-    if hold.lifted_on is not none {
-      fail error.conflict("That hold has been lifted already.", code: "already_lifted")
-    }
+    if hold.lifted_on is not none { fail refusals.already_lifted() }
 
     same.must_change("""
       update {holds} set lifted_on = {office.today()}, lifted_by = {clerk.account.id}

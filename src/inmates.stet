@@ -10,6 +10,7 @@ import ./access { Clerk, Viewer }
 import ./api { Added, Line, Unit }
 import ./case_store
 import ./people { Person }
+import ./refusals
 import ./sentences { RecordDate, SentenceDays }
 
 pub fn add_routes(edit router: http.Router<Text>) {
@@ -30,7 +31,7 @@ data Details is Json, Row {
 // else that a clerk types for an inmate has to be unique.
 fn explained(take failure: error.Error) -> error.Error {
   if failure.cause is not :duplicate(_) { return failure }
-  error.conflict("That booking number is in use.", code: "booking_number_taken")
+  refusals.booking_number_taken()
 }
 
 fn add_inmate(clerk: Clerk, edit tx: Tx, new: Details) -> Created<Added> {

@@ -11,6 +11,7 @@ import ./access { Clerk }
 import ./api { Line, Paging }
 import ./case_store
 import ./office
+import ./refusals
 
 pub fn add_routes(edit router: http.Router<Text>) {
   router.query("GET /notices", list_notices)
@@ -68,23 +69,13 @@ fn record_contact(clerk: Clerk, edit tx: Tx, id: Int, victim_id: Int, contact: C
     has_withdrawn = error.found(same.one<Bool>("""
       select withdrawn_on is not null from {scope.victims_of(id)} where id = {victim_id}
       """))
-    release = case_store.current(edit same, scope, inmate).release()
-      else fail error.conflict("Another agency has a hold on this person.", code: "held")
-    if has_withdrawn {
-      fail error.conflict("That victim has withdrawn.", code: "already_withdrawn")
-    }
+    release = case_store.current(edit same, scope, inmate).release() else fail refusals.held()
+    if has_withdrawn { fail refusals.contact_after_withdrawal() }
 
     if contact.release_date != release.date {
-      if inmate.status != :in_custody {
-        fail error.conflict("That isn't this person's release date.", code: "date_changed")
-      }
+      if inmate.status != :in_custody { fail refusals.date_changed() }
 
-      if not contact.other_date {
-        fail error.conflict(
-          "That isn't this person's release date. If the contact did name it, set other_date to true.",
-          code: "date_changed",
-        )
-      }
+      if not contact.other_date { fail refusals.other_date_needed() }
     }
 
     now = Clock.now()

@@ -12,6 +12,7 @@ import ./api { Added, Line, Paging }
 import ./case_store
 import ./mailing { Failure }
 import ./office
+import ./refusals
 
 pub fn add_routes(edit router: http.Router<Text>) {
   router.change("POST /inmates/:id/victims", register_victim)
@@ -44,9 +45,7 @@ fn require_unregistered(edit tx: Tx, scope: Scope, id: Int, email: Email?, own_i
   twin = tx.one<Int>("""
     select id from {scope.victims_of(id)} where lower(email) = lower({email}) and withdrawn_on is null
     """)
-  if twin is not none and twin != own_id {
-    fail error.conflict("That address is registered.", code: "registered")
-  }
+  if twin is not none and twin != own_id { fail refusals.registered() }
 }
 
 fn register_victim(clerk: Clerk, edit tx: Tx, id: Int, new: Details) -> Created<Added> {
@@ -86,9 +85,7 @@ fn list_victims(clerk: Clerk, edit tx: Tx, id: Int, paging: Paging) -> Page<List
 
 fn require_current(edit tx: Tx, scope: Scope, id: Int, victim_id: Int) {
   victim = error.found(tx.find<ListedVictim>(scope.victims_of(id), victim_id))
-  if victim.withdrawn_on is not none {
-    fail error.conflict("That victim has withdrawn already.", code: "already_withdrawn")
-  }
+  if victim.withdrawn_on is not none { fail refusals.already_withdrawn() }
 }
 
 data Editable is Row { id: Int, details: Details }

@@ -10,6 +10,7 @@ import ./access { Viewer }
 import ./api { Added, Line, Paging }
 import ./lists { Listing }
 import ./people { Person }
+import ./refusals
 import ./search_sql
 import ./searches { Search, SearchText }
 
@@ -68,7 +69,7 @@ fn add_view(viewer: Viewer, edit tx: Tx, new: ViewInput) -> Created<Added> {
     values ({owner_id}, {new.name}, {new.filter}, {new.sort}, {new.is_shared})
     on conflict (owner_id, name) do nothing returning id
     """)
-  Created(added else fail error.conflict("You have a view of that name.", code: "name_taken"))
+  Created(added else fail refusals.name_taken())
 }
 
 fn replace_view(viewer: Viewer, edit tx: Tx, id: Int, new: ViewInput) {
