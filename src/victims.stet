@@ -63,7 +63,7 @@ fn register_victim(clerk: Clerk, edit tx: Tx, id: Int, new: Details) -> Created<
   })
 }
 
-data ListedVictim is Row {
+pub data ListedVictim is Row {
   id: Int,
   name: Text,
   email: Text?,
@@ -83,9 +83,16 @@ fn list_victims(clerk: Clerk, edit tx: Tx, id: Int, paging: Paging) -> Page<List
   tx.page<ListedVictim>(clerk.scope().victims_of(id), "id", paging.page())
 }
 
-fn require_current(edit tx: Tx, scope: Scope, id: Int, victim_id: Int) {
-  victim = error.found(tx.find<ListedVictim>(scope.victims_of(id), victim_id))
-  if victim.withdrawn_on is not none { fail refusals.already_withdrawn() }
+// A victim who isn't this person's gets 404.
+pub fn find(edit tx: Tx, scope: Scope, id: Int, victim_id: Int) -> ListedVictim {
+  error.found(tx.find<ListedVictim>(scope.victims_of(id), victim_id))
+}
+
+pub fn ListedVictim.has_withdrawn(self) -> Bool { @withdrawn_on is not none }
+
+// These were checked when they were entered.
+fn ListedVictim.details(self) -> Details {
+  Details { name: @name, email: @email, phone: @phone, address: @address }
 }
 
 data Editable is Row { id: Int, details: Details }
@@ -98,8 +105,9 @@ fn correct_victim(clerk: Clerk, edit tx: Tx, id: Int, victim_id: Int, patch: htt
 
   scope = clerk.scope()
   case_store.amend(edit tx, scope, id, (same, _) => {
-    require_current(edit same, scope, id, victim_id)
-    before = error.found(same.find<Editable>(scope.victims_of(id), victim_id))
+    victim = find(edit same, scope, id, victim_id)
+    if victim.has_withdrawn() { fail refusals.already_withdrawn() }
+    before = Editable { id: victim_id, details: victim.details() }
     after = Editable { id: victim_id, details: patch.applied_to(before.details) }
     is_new_email = after.details.email != before.details.email
     if is_new_email { require_dotted_domain(after.details.email) }
@@ -119,7 +127,8 @@ fn correct_victim(clerk: Clerk, edit tx: Tx, id: Int, victim_id: Int, patch: htt
 fn withdraw_victim(clerk: Clerk, edit tx: Tx, id: Int, victim_id: Int) {
   scope = clerk.scope()
   case_store.amend(edit tx, scope, id, (same, _) => {
-    require_current(edit same, scope, id, victim_id)
+    victim = find(edit same, scope, id, victim_id)
+    if victim.has_withdrawn() { fail refusals.already_withdrawn() }
     same.must_change("""
       update {scope.victims_of(id)}
       set withdrawn_on = {office.today()}, withdrawn_by = {clerk.account.id}, owed_from = null
