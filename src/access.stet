@@ -105,7 +105,10 @@ pub fn Viewer.scope(self) -> Scope {
   @account.scope()
 }
 
-pub fn Clerk.scope(self) -> Scope {
+// The scope of a clerk, an admin or a job. As a type, this is still known inside a closure.
+pub type ClerkScope = Scope where it.role != :viewer
+
+pub fn Clerk.scope(self) -> ClerkScope {
   claim result.role == @account.role
   claim every unit: Text { result.has(unit) == @account.sees(unit) }
 
@@ -113,7 +116,7 @@ pub fn Clerk.scope(self) -> Scope {
 }
 
 // For background work, which has no caller. package.stet says which modules may call this.
-pub fn scope_for_jobs() -> Scope { Scope { role: :admin, units: [] } }
+pub fn scope_for_jobs() -> ClerkScope { Scope { role: :admin, units: [] } }
 
 // ## Tables
 

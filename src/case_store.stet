@@ -1,5 +1,8 @@
 // Locks, reads and saves cases. Every change to one locks the inmate's row first, and recomputes
 // what depends on it before it commits.
+//
+// main.stet claims that no viewer changes a case or reads its victims. Each function on the way
+// there requires that of its callers, so that the proof never has to follow a long chain of calls.
 import error
 import sql { Row }
 import time { Date }
@@ -37,6 +40,7 @@ pub inline fn amend<R: Owned>(
   id: Int,
   write: fn(edit Tx, Inmate) -> R fails error.Error,
 ) -> R {
+  proved require scope.role != :viewer
   claim if succeeds {
     after call_write returned _ { recompute(id: id) returned _ }
   }
@@ -63,6 +67,8 @@ pub inline fn change<R: Owned>(
   id: Int,
   write: fn(edit Tx) -> R fails error.Error,
 ) -> R {
+  proved require scope.role != :viewer
+
   amend(edit tx, scope, id, (same, inmate) => {
     if inmate.status != :in_custody { fail refusals.already_left() }
 
@@ -104,6 +110,8 @@ fn VictimRow.victim(self) -> Victim {
 }
 
 fn read_victims(edit tx: Tx, scope: Scope, id: Int) -> List<VictimRow> {
+  proved require scope.role != :viewer
+
   tx.all<VictimRow>("""
     select victim.id, name, email, email_version, retry_at, owed_from, release_dates, days_sent
     from {scope.victims_of(id)} victim, lateral (
@@ -127,6 +135,7 @@ fn read_case(edit tx: Tx, scope: Scope, inmate: Inmate, victims: [VictimRow]) ->
 
 // Reads the case of an inmate whose row is locked, with the release date that it has today.
 pub fn current(edit tx: Tx, scope: Scope, inmate: Inmate) -> Case {
+  proved require scope.role != :viewer
   claim if succeeds and inmate.status == :in_custody {
     result.inmate.release_date == result.custody.release_date(result.today)
   }
@@ -155,6 +164,8 @@ fn save_owed_from(edit tx: Tx, scope: Scope, case: Case, rows: [VictimRow]) {
 
 // Saves what follows from the case's facts today. A closed case keeps its date and its flag.
 pub fn recompute(edit tx: Tx, scope: Scope, id: Int) -> Case {
+  proved require scope.role != :viewer
+
   inmate = lock(edit tx, scope, id)
   victims = read_victims(edit tx, scope, id)
   case = read_case(edit tx, scope, inmate, victims)
