@@ -11,6 +11,29 @@ import ./helpers {
 
 with scenarios
 
+// If a step adds or drops a rule, change database_rules.stet along with this.
+test "the rules in force are the ones in database_rules.stet" {
+  with_server(() => {
+    in_force = test_db.rows("""
+      select distinct regexp_replace(tgname, '^st_rule_|_[0-9]+$', '', 'g') collate "C"
+      from pg_trigger where not tgisinternal order by 1
+      """)
+    expect in_force == [
+      ["closed_case_is_final"],
+      ["knew_in_time_or_flagged"],
+      ["mail_is_to_current_email"],
+      ["no_new_twin"],
+      ["no_notice_on_hold"],
+      ["no_release_on_hold"],
+      ["no_transfer_without_hold"],
+      ["notice_is_kept"],
+      ["notice_is_only_confirmed"],
+      ["owed_notice_is_listed"],
+      ["sentence_is_served"],
+    ]
+  })
+}
+
 // Returns why the database refused the statement, or "saved".
 fn outcome_of(statement: sql.Statement) -> Text {
   with db.Pool = db.new_pool(), Db = test_db.of_scene() {

@@ -6,6 +6,7 @@ import ./sentences { days_after }
 pub type NoticeDays = Int where 1 <= it <= 365
 
 // A first notice goes out this long before it has to, so that an outage needn't make it late.
+// The claims on `notice_day` and the database's rule owed_notice_is_listed each repeat the number.
 const head_start_days = 7
 
 // A mail that went to the relay, or a contact that reached the victim. `sent_on` is none for a mail
