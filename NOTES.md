@@ -21,7 +21,7 @@
 ### Sentences and credits
 - Every date is by the office's clock. A 30-day sentence that starts on 1 March ends on 31 March.
 - Every record needs a start and a number of days, so there's none for a person with no sentence yet, or with a life sentence.
-- A sentence is *served on a day* if it ends on or before that day, by the credits in effect on that day. Lists, views, letters and the late flag all go by the one release date that follows from this.
+- Lists, views, letters and the late flag all go by the same release date.
 - A loss that takes effect after the release date moves it only when that day comes, and only if the person is still in custody and it leaves them time to serve.
 - Until 05:00, every list, the due list and the late flag show the date from before such a loss. A contact is checked against the new one, as a release is, so the old date counts as another date. Any contact that's logged brings the record and its flag up to date early.
 - A release date is recomputed at every change to its record, before a departure, a mail or a contact, and at 05:00. A missed morning is made up when the server starts.
@@ -41,7 +41,6 @@
 - A corrected victim keeps their id, notices and tries. The list of victims, the due list and each new mail have the corrected details.
 
 ### Notices and the late flag
-- A *notice* is a logged mail, or a contact that reached the victim. Such a contact is *confirmed*, and so is a mail that the relay accepted. A contact that didn't reach them is a *try*, and no notice.
 - A clerk may record a contact by any method, for any victim, on any day. It's dated that day, and needs a note of 1 to 200 characters.
 - A contact gets 409 and isn't logged if the person is held (`held`), or else if the victim has withdrawn (`already_withdrawn`), or else if it names another date than the release date (`date_changed`). With `other_date`, it may name any date while the person is in custody, and only then does that refusal's message mention `other_date`.
 - A try, or a mail that the relay didn't confirm, is logged with no `sent_at`.
